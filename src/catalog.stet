@@ -1,0 +1,45 @@
+// What the curators supply. It's plain data, which a caller can build or read from JSON.
+import json { Json }
+import unicode
+
+pub type Name = Text where not unicode.trim(it).is_empty(), "can't be blank"
+
+// With no uses to permit, even "all rights reserved" would pass.
+pub type Uses = List<Name> where it.size > 0, "can't be empty"
+
+// Permissions and obligations are the curators' own words. None has a built-in meaning.
+pub data Catalog is Json {
+  licenses: List<License>,
+  to_translate: List<Name>,  // the permissions that it takes to publish a text in translation
+  to_cut: List<Name>,  // the permissions that it takes to publish a text with a passage removed
+  editions: List<Edition>,
+  documents: List<Entry>,         // the candidates for each edition
+  other_works: List<Entry> = [],  // works that are only quoted or translated
+}
+
+pub data License is Json {
+  name: Name,
+  permits: List<Name>,
+  needs_attribution: Bool,
+  obligations: List<Name> = [],  // those other than attribution, which every edition gives
+}
+
+pub data Edition is Json {
+  name: Name,
+  uses: Uses,                // the permissions that it needs of every text
+  accepts: List<Name> = [],  // the obligations that it will meet
+}
+
+pub data Entry is Json {
+  id: Name,
+  source: Name,  // how an attribution list names it
+  terms: Text? = none,
+  translation_of: Name? = none,
+  excerpts: List<Excerpt> = [],
+}
+
+// A named passage that's taken from another work.
+pub data Excerpt is Json { passage: Name, from: Name }
+
+// A misspelled field is refused, since skipping "excerpt" would hide the passages that it lists.
+pub fn read(source: [u8]) -> Catalog fails json.Error { json.decode_strict<Catalog>(source) }

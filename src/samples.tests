@@ -1,0 +1,53 @@
+// A small license table and some shorthand, which the other tests share.
+import ./catalog { Catalog, Edition, Entry, Excerpt, License }
+import ./corpus { Corpus }
+
+pub const open = Edition { name: "open", uses: ["share", "sell"] }
+pub const academic = Edition { name: "academic", uses: ["share"], accepts: ["share-alike"] }
+
+pub fn catalog_of(documents: [Entry], other_works: [Entry] = []) -> Catalog {
+  Catalog {
+    licenses: [
+      License {
+        name: "ZERO",
+        permits: ["share", "sell", "translate", "cut"],
+        needs_attribution: false,
+      },
+      License {
+        name: "BY",
+        permits: ["share", "sell", "translate", "cut"],
+        needs_attribution: true,
+      },
+      License {
+        name: "SA",
+        permits: ["share", "sell", "translate", "cut"],
+        needs_attribution: true,
+        obligations: ["share-alike"],
+      },
+      License { name: "NC", permits: ["share", "translate", "cut"], needs_attribution: true },
+      License { name: "ND", permits: ["share", "sell"], needs_attribution: true },
+      License { name: "UNCUT", permits: ["share", "sell", "translate"], needs_attribution: true },
+      License { name: "CLOSED", permits: [], needs_attribution: true },
+    ],
+    to_translate: ["translate"],
+    to_cut: ["cut"],
+    editions: [open, academic],
+    documents,
+    other_works,
+  }
+}
+
+pub fn corpus_of(documents: [Entry], other_works: [Entry] = []) -> Corpus {
+  Corpus(catalog_of(documents, other_works))
+}
+
+// The source of the work "a" is "A", and a passage that's taken from it is called "from a".
+pub fn work(id: Str, terms: Str, quotes: [Str] = [], translates: Str? = none) -> Entry {
+  Entry {
+    id,
+    source: id.upper_ascii(),
+    terms,
+    translation_of: translates,
+    excerpts: quotes.map(from => Excerpt { passage: "from {from}", from }),
+  }
+}
