@@ -5,13 +5,13 @@ import unicode
 pub type Name = Text where not unicode.trim(it).is_empty(), "can't be blank"
 
 // With no uses to permit, even "all rights reserved" would pass.
-pub type Uses = List<Name> where it.size > 0, "can't be empty"
+pub type Uses = List<Text> where it.size > 0, "can't be empty"
 
 // Permissions and obligations are the curators' own words. None has a built-in meaning.
 pub data Catalog is Json {
   licenses: List<License>,
-  to_translate: List<Name>,  // the permissions that it takes to publish a text in translation
-  to_cut: List<Name>,  // the permissions that it takes to publish a text with a passage removed
+  to_translate: List<Text>,  // the permissions that it takes to publish a text in translation
+  to_cut: List<Text>,  // the permissions that it takes to publish a text with a passage removed
   editions: List<Edition>,
   documents: List<Entry>,         // the candidates for each edition
   other_works: List<Entry> = [],  // works that are only quoted or translated
@@ -19,15 +19,15 @@ pub data Catalog is Json {
 
 pub data License is Json {
   name: Name,
-  permits: List<Name>,
+  permits: List<Text>,
   needs_attribution: Bool,
-  obligations: List<Name> = [],  // those other than attribution, which every edition gives
+  obligations: List<Text> = [],  // those other than attribution, which every edition gives
 }
 
 pub data Edition is Json {
   name: Name,
   uses: Uses,                // the permissions that it needs of every text
-  accepts: List<Name> = [],  // the obligations that it will meet
+  accepts: List<Text> = [],  // the obligations that it will meet
 }
 
 pub data Entry is Json {

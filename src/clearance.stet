@@ -1,0 +1,98 @@
+// Whether one work's own terms suit an edition, leaving aside the works that it contains.
+import ./catalog { Edition, License }
+import ./corpus { Corpus }
+import ./terms { Terms, more_is_enough }
+
+pub data Clearance { corpus: read Corpus, edition: read Edition }
+
+// What would be done to a work, on top of the edition's own uses.
+pub data Changes { is_translated: Bool = false, is_cut: Bool = false }
+
+// What keeps a license from suiting an edition.
+pub data Gap { missing_permissions: List<Text>, unmet_obligations: List<Text> }
+
+pub fn Gap.size(self) -> Int { @missing_permissions.size + @unmet_obligations.size }
+
+// The work is listed, it states its terms, and each license that they name is in the table.
+pub spec fn has_known_terms(corpus: Corpus, id: Str) -> Bool {
+  corpus.works.get(id) is some(work) and work.terms is some(terms) and every name: Text {
+    if terms.mentions(name) { corpus.licenses.has(name) }
+  }
+}
+
+pub spec fn Clearance.suits(self, license: License, changes: Changes) -> Bool {
+  (every use in @edition.uses { license.permits.has(use) })
+    and (not changes.is_translated
+      or every use in @corpus.to_translate { license.permits.has(use) })
+    and (not changes.is_cut or every use in @corpus.to_cut { license.permits.has(use) })
+    and every obligation in license.obligations { @edition.accepts.has(obligation) }
+}
+
+// These licenses meet the work's terms, and every one of them suits the edition.
+pub spec fn Clearance.clears(self, id: Str, changes: Changes, licenses: [Text]) -> Bool {
+  has_known_terms(@corpus, id)
+    and @corpus.works.get(id) is some(work)
+    and work.terms is some(terms)
+    and terms.is_met_by(licenses)
+    and every name in licenses {
+      terms.mentions(name)
+        and @corpus.licenses.get(name) is some(license)
+        and @suits(license, changes)
+    }
+}
+
+pub fn known_terms(corpus: Corpus, id: Str) -> read Terms? {
+  claim (result is not none) == has_known_terms(corpus, id)
+  claim if result is some(terms) { corpus.works.get(id) is some(work) and work.terms == terms }
+
+  work = try corpus.works.get(id)
+  terms = try work.terms
+  if terms.names().all(name => corpus.licenses.has(name)) { terms } else { none }
+}
+
+pub fn Clearance.gap(self, license: License, changes: Changes) -> Gap {
+  claim (result.missing_permissions.is_empty() and result.unmet_obligations.is_empty())
+    == @suits(license, changes)
+
+  var needed: List<Text> = copy @edition.uses
+  if changes.is_translated { needed.extend(@corpus.to_translate) }
+  if changes.is_cut { needed.extend(@corpus.to_cut) }
+  Gap {
+    missing_permissions: without(needed, license.permits),
+    unmet_obligations: without(license.obligations, @edition.accepts),
+  }
+}
+
+// Returns the words that aren't among the others, each once.
+fn without(words: [Text], others: [Text]) -> List<Text> {
+  claim every word: Text {
+    result.has(word) == (words.has(word) and not others.has(word))
+  }
+
+  claim result.is_empty() == every word in words { others.has(word) }
+
+  var left = List<Text>()
+  for word in words {
+    if not others.has(word) { left.push_unique(word) }
+  }
+
+  left
+}
+
+// Returns the licenses under which the edition can publish a work, or none if there aren't any.
+pub fn Clearance.licenses_for(self, id: Str, changes: Changes) -> List<Text>? {
+  claim if result is some(licenses) { @clears(id, changes, licenses) }
+  claim if result is none {
+    every licenses: List<Text> { not @clears(id, changes, licenses) }
+  }
+
+  terms = try known_terms(@corpus, id)
+  usable = terms.names().filter(name => @gap(@corpus.licenses[name], changes).size() == 0)
+  prove every licenses: List<Text> {
+    if @clears(id, changes, licenses) { terms.is_met_by(usable) }
+  } by {
+    more_is_enough(terms, licenses, usable)
+  }
+
+  terms.choose(usable)
+}
