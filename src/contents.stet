@@ -1,0 +1,151 @@
+// What a text holds: the original that it translates, and the passages that it quotes.
+import graph
+import ./catalog { Excerpt }
+import ./corpus { Corpus }
+
+// One document can hold a work both as it was written and in translation. Its terms may allow one
+// and not the other, so the two are judged separately.
+pub data Version { work: Text, is_translated: Bool = false }
+
+pub spec fn translates(corpus: Corpus, outer: Version, inner: Version) -> Bool {
+  inner.is_translated
+    and corpus.works.get(outer.work) is some(work)
+    and work.translation_of is some(id)
+    and id == inner.work
+}
+
+// Whatever a translated text quotes is translated along with it.
+pub spec fn quotes(corpus: Corpus, outer: Version, inner: Version) -> Bool {
+  inner.is_translated == outer.is_translated
+    and corpus.works.get(outer.work) is some(work)
+    and any excerpt in work.excerpts { excerpt.from == inner.work }
+}
+
+pub spec fn holds(corpus: Corpus, outer: Version, inner: Version) -> Bool {
+  translates(corpus, outer, inner) or quotes(corpus, outer, inner)
+}
+
+// Returns the text that this one translates. There's at most one.
+pub fn originals(corpus: Corpus, outer: Version) -> List<Version> {
+  claim every inner: Version { result.has(inner) == translates(corpus, outer, inner) }
+
+  work = corpus.works.get(outer.work) else return []
+  id = work.translation_of else return []
+  [Version { work: id, is_translated: true }]
+}
+
+pub fn excerpts(corpus: Corpus, outer: Version) -> [Excerpt] {
+  work = corpus.works.get(outer.work) else return []
+  work.excerpts
+}
+
+pub fn Version.quoted_in(self, excerpt: Excerpt) -> Version {
+  Version { work: excerpt.from, is_translated: @is_translated }
+}
+
+// Returns the texts that this one holds directly.
+pub fn parts(corpus: Corpus, outer: Version) -> List<Version> {
+  claim every inner: Version { result.has(inner) == holds(corpus, outer, inner) }
+
+  originals(corpus, outer) + excerpts(corpus, outer).map(excerpt => outer.quoted_in(excerpt))
+}
+
+// Returns a text and all that it holds, at any depth, nearest first. It leaves out the skipped
+// texts, along with whatever is only found inside them.
+pub fn everything_in(
+  corpus: Corpus,
+  root: Version,
+  skipped: Set<Version> = Set(),
+) -> List<Version> {
+  claim result.has(root)
+  claim every outer in result { is_followed(corpus, outer, result, skipped) }
+  claim is_rooted(corpus, root, result)
+  claim every text in result { text == root or not skipped.has(text) }
+
+  var found: List<Version> = [root], seen = Set.of([root]), next = 0
+  while next < found.size {
+    invariant 0 <= next <= found.size and found.has(root)
+    invariant every text in seen { found.has(text) }
+    invariant every at in 0..next { is_followed(corpus, found[at], found, skipped) }
+    invariant is_rooted(corpus, root, found)
+    invariant every text in found { text == root or not skipped.has(text) }
+
+    spec before = found
+    inners = parts(corpus, found[next])
+    for done, inner in inners {
+      invariant before.is_prefix_of(found)
+      invariant every text in seen { found.has(text) }
+      invariant every text in inners[..done] { found.has(text) or skipped.has(text) }
+      invariant every at in before.size..found.size {
+        inners.has(found[at]) and not skipped.has(found[at])
+      }
+
+      if not skipped.has(inner) and seen.add(inner) { found.push(inner) }
+    }
+
+    next += 1
+  }
+
+  found
+}
+
+pub spec fn is_followed(
+  corpus: Corpus,
+  outer: Version,
+  found: [Version],
+  skipped: Set<Version>,
+) -> Bool {
+  every inner: Version {
+    if holds(corpus, outer, inner) { found.has(inner) or skipped.has(inner) }
+  }
+}
+
+// Each text is the root, or is held by an earlier one.
+pub spec fn is_rooted(corpus: Corpus, root: Version, texts: [Version]) -> Bool {
+  every at, text in texts {
+    text == root or any earlier in 0..at { holds(corpus, texts[earlier], text) }
+  }
+}
+
+pub data Link { outer: Version, inner: Version }
+
+// Returns a link from each of these texts to each of its parts.
+pub fn links_from(corpus: Corpus, texts: [Version]) -> List<Link> {
+  claim every outer in texts {
+    every inner: Version {
+      if holds(corpus, outer, inner) { result.has(Link { outer, inner }) }
+    }
+  }
+
+  var links = List<Link>()
+  for at, outer in texts {
+    invariant every done in texts[..at] {
+      every inner: Version {
+        if holds(corpus, done, inner) { links.has(Link { outer: done, inner }) }
+      }
+    }
+
+    links.append(parts(corpus, outer).map(inner => Link { outer, inner }))
+  }
+
+  links
+}
+
+// Returns the goals, and each text from which a chain of links leads to one.
+pub fn leading_to(goals: [Version], links: [Link]) -> Set<Version> {
+  claim every goal in goals { result.has(goal) }
+  claim every link in links {
+    if result.has(link.inner) { result.has(link.outer) }
+  }
+
+  var holders = Map<Version, List<Version>>()
+  for at, link in links {
+    invariant every done in links[..at] {
+      holders.get(done.inner) is some(outers) and outers.has(done.outer)
+    }
+
+    holders.get_or_insert(link.inner, []).push(link.outer)
+  }
+
+  graph.reachable(goals, inner => holders.get(inner) else [])
+}
