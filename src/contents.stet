@@ -117,6 +117,8 @@ pub fn links_from(corpus: Corpus, texts: [Version]) -> List<Link> {
     }
   }
 
+  claim every link in result { holds(corpus, link.outer, link.inner) }
+
   var links = List<Link>()
   for at, outer in texts {
     invariant every done in texts[..at] {
@@ -125,10 +127,18 @@ pub fn links_from(corpus: Corpus, texts: [Version]) -> List<Link> {
       }
     }
 
+    invariant every link in links { holds(corpus, link.outer, link.inner) }
+
     links.append(parts(corpus, outer).map(inner => Link { outer, inner }))
   }
 
   links
+}
+
+pub fn Link.is_translation(self, corpus: Corpus) -> Bool {
+  claim result == translates(corpus, @outer, @inner)
+
+  originals(corpus, @outer).has(@inner)
 }
 
 // Returns the goals, and each text from which a chain of links leads to one.
@@ -138,14 +148,55 @@ pub fn leading_to(goals: [Version], links: [Link]) -> Set<Version> {
     if result.has(link.inner) { result.has(link.outer) }
   }
 
+  claim all_lead_to(result.keys(), goals, links)
+
   var holders = Map<Version, List<Version>>()
   for at, link in links {
     invariant every done in links[..at] {
       holders.get(done.inner) is some(outers) and outers.has(done.outer)
     }
 
+    invariant every inner, outers in holders {
+      every outer in outers { links.has(Link { outer, inner }) }
+    }
+
     holders.get_or_insert(link.inner, []).push(link.outer)
   }
 
   graph.reachable(goals, inner => holders.get(inner) else [])
+}
+
+// Each text is a goal, or has a link to an earlier one.
+pub spec fn all_lead_to(texts: [Version], goals: [Version], links: [Link]) -> Bool {
+  every at, outer in texts {
+    goals.has(outer) or any earlier in 0..at { links.has(Link { outer, inner: texts[earlier] }) }
+  }
+}
+
+// If a group of texts has no goal in it, and no link out of it, then none of them leads to a goal.
+pub proof fn stays_clear(group: [Version], texts: [Version], goals: [Version], links: [Link]) {
+  require all_lead_to(texts, goals, links)
+  require every goal in goals { not group.has(goal) }
+  require every link in links {
+    if group.has(link.outer) { group.has(link.inner) }
+  }
+
+  claim every text in texts { not group.has(text) }
+  decreases texts.size
+
+  if texts.size > 0 { stays_clear(group, texts[..texts.size - 1], goals, links) }
+}
+
+// Texts that lead to a goal stay within any group that has the goals and all that links to them.
+pub proof fn stays_within(group: Set<Version>, texts: [Version], goals: [Version], links: [Link]) {
+  require all_lead_to(texts, goals, links)
+  require every goal in goals { group.has(goal) }
+  require every link in links {
+    if group.has(link.inner) { group.has(link.outer) }
+  }
+
+  claim every text in texts { group.has(text) }
+  decreases texts.size
+
+  if texts.size > 0 { stays_within(group, texts[..texts.size - 1], goals, links) }
 }

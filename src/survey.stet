@@ -1,0 +1,170 @@
+// Works out which of the texts in one document have to be cut, and which can't be published at all.
+import graph
+import ./clearance { Changes, Clearance, known_terms }
+import ./contents { Link, Version, all_lead_to, holds, stays_clear, stays_within, translates }
+
+// A text that's published, and the licenses that it's published under. It counts as cut if anything
+// is removed from it, at any depth.
+pub data Retained { text: Version, is_cut: Bool, licenses: List<Text> }
+
+// Whether an edition may publish these texts together. Each is cleared for what's done to it, comes
+// with any original that it translates, and unless it's cut, comes with the whole of all its parts.
+pub spec fn is_lawful(rules: Clearance, plan: [Retained]) -> Bool {
+  every kept in plan {
+    rules.clears(
+      kept.text.work,
+      Changes { is_translated: kept.text.is_translated, is_cut: kept.is_cut },
+      kept.licenses,
+    )
+      and every inner: Version {
+        (not translates(rules.corpus, kept.text, inner) or keeps(plan, inner))
+          and (kept.is_cut or not holds(rules.corpus, kept.text, inner) or keeps_whole(plan, inner))
+      }
+  }
+}
+
+pub spec fn keeps(plan: [Retained], text: Version) -> Bool {
+  any kept in plan { kept.text == text }
+}
+
+pub spec fn keeps_whole(plan: [Retained], text: Version) -> Bool {
+  any kept in plan { kept.text == text and not kept.is_cut }
+}
+
+// A text is *unfit* if its own terms don't suit the edition even when it's left whole, *tainted* if
+// it's unfit or holds a text that is, and *barred* if no removal would let it be published.
+pub type Survey {
+  pub readonly rules: Clearance,
+  pub readonly root: Version,
+  pub readonly texts: List<Version>,
+  pub readonly unfit: List<Version>,
+  pub readonly tainted: Set<Version>,
+  pub readonly barred: Set<Version>,
+}
+  claim @texts.has(@root)
+  claim every outer in @texts {
+    every inner: Version {
+      if holds(@rules.corpus, outer, inner) {
+        @texts.has(inner) and (@tainted.has(outer) or not @tainted.has(inner))
+      }
+    }
+  }
+  claim every outer in @texts {
+    every inner: Version {
+      if translates(@rules.corpus, outer, inner) and @barred.has(inner) { @barred.has(outer) }
+    }
+  }
+  claim every text in @barred { @tainted.has(text) }
+
+  // No lawful plan keeps a barred text, or keeps a tainted one whole.
+  claim every plan: List<Retained> {
+    if is_lawful(@rules, plan) {
+      (every text in @barred { not keeps(plan, text) })
+        and every text in @tainted { not keeps_whole(plan, text) }
+    }
+  }
+
+pub table Problem  | description: Str {
+  unknown_terms    | "has unknown terms"
+  unsuitable_terms | "has no terms that suit this edition"
+  cannot_be_cut    | "holds a passage that would have to be removed, and may not be cut"
+}
+
+// `work` is the barred text itself, or an original that it translates.
+pub data Reason { work: Text, problem: Problem }
+
+pub fn Survey.new(rules: Clearance, document: Str) -> Survey {
+  root = Version { work: document }
+  texts = contents.everything_in(rules.corpus, root)
+  links = contents.links_from(rules.corpus, texts)
+  unfit = without_licenses(rules, texts, is_cut: false)
+  tainted = contents.leading_to(unfit, links)
+
+  // An excerpt can be removed from its text, but an original can't be removed from its translation.
+  stuck = without_licenses(rules, tainted.keys(), is_cut: true)
+  translations = links.filter(link => link.is_translation(rules.corpus))
+  barred = contents.leading_to(stuck, translations)
+
+  proof stays_within(tainted, barred.keys(), stuck, translations)
+  prove every plan: List<Retained> {
+    if is_lawful(rules, plan) {
+      (every text in barred { not keeps(plan, text) })
+        and every text in tainted { not keeps_whole(plan, text) }
+    }
+  } by {
+    tainted_is_never_whole(rules, plan, tainted.keys(), unfit, links)
+    barred_is_never_kept(rules, plan, barred.keys(), stuck, translations)
+  }
+
+  Survey { rules, root, texts, unfit, tainted, barred }
+}
+
+pub fn licenses_for(rules: Clearance, text: Version, is_cut: Bool) -> List<Text>? {
+  rules.licenses_for(text.work, Changes { is_translated: text.is_translated, is_cut })
+}
+
+spec fn cannot_be_cleared(rules: Clearance, text: Version, is_cut: Bool) -> Bool {
+  every licenses: List<Text> {
+    not rules.clears(text.work, Changes { is_translated: text.is_translated, is_cut }, licenses)
+  }
+}
+
+fn without_licenses(rules: Clearance, texts: [Version], is_cut: Bool) -> List<Version> {
+  claim every text in result { texts.has(text) and cannot_be_cleared(rules, text, is_cut) }
+
+  texts.filter(text => licenses_for(rules, text, is_cut) is none)
+}
+
+pub fn Survey.why_barred(self, text: Version) -> Reason {
+  require @barred.has(text)
+
+  lineage = graph.reachable([text], outer => contents.originals(@rules.corpus, outer)).keys()
+  if without_licenses(@rules, lineage, is_cut: false).first() is some(unfit) {
+    is_known = known_terms(@rules.corpus, unfit.work) is not none
+    return Reason {
+      work: unfit.work,
+      problem: if is_known { :unsuitable_terms } else { :unknown_terms },
+    }
+  }
+
+  stuck = without_licenses(@rules, lineage.filter(each => @tainted.has(each)), is_cut: true)
+  uncut = stuck.first() else panic("a text is only barred by its own terms or an original's")
+  Reason { work: uncut.work, problem: :cannot_be_cut }
+}
+
+proof fn tainted_is_never_whole(
+  rules: Clearance,
+  plan: [Retained],
+  tainted: [Version],
+  unfit: [Version],
+  links: [Link],
+) {
+  require is_lawful(rules, plan), all_lead_to(tainted, unfit, links)
+  require every text in unfit { cannot_be_cleared(rules, text, false) }
+  require every link in links { holds(rules.corpus, link.outer, link.inner) }
+  claim every text in tainted { not keeps_whole(plan, text) }
+
+  whole = plan.filter(kept => not kept.is_cut).map(kept => kept.text)
+  prove every text: Version { whole.has(text) == keeps_whole(plan, text) }
+  stays_clear(whole, tainted, unfit, links)
+}
+
+proof fn barred_is_never_kept(
+  rules: Clearance,
+  plan: [Retained],
+  barred: [Version],
+  stuck: [Version],
+  translations: [Link],
+) {
+  require is_lawful(rules, plan), all_lead_to(barred, stuck, translations)
+  require every text in stuck {
+    cannot_be_cleared(rules, text, true) and not keeps_whole(plan, text)
+  }
+
+  require every link in translations { translates(rules.corpus, link.outer, link.inner) }
+  claim every text in barred { not keeps(plan, text) }
+
+  all = plan.map(kept => kept.text)
+  prove every text: Version { all.has(text) == keeps(plan, text) }
+  stays_clear(all, barred, stuck, translations)
+}
