@@ -35,11 +35,19 @@ pub fn originals(corpus: Corpus, outer: Version) -> List<Version> {
 }
 
 pub fn excerpts(corpus: Corpus, outer: Version) -> [Excerpt] {
+  claim if corpus.works.get(outer.work) is some(work) {
+    result == work.excerpts
+  } else {
+    result.is_empty()
+  }
+
   work = corpus.works.get(outer.work) else return []
   work.excerpts
 }
 
 pub fn Version.quoted_in(self, excerpt: Excerpt) -> Version {
+  claim result.work == excerpt.from and result.is_translated == @is_translated
+
   Version { work: excerpt.from, is_translated: @is_translated }
 }
 
@@ -105,6 +113,21 @@ pub spec fn is_rooted(corpus: Corpus, root: Version, texts: [Version]) -> Bool {
   every at, text in texts {
     text == root or any earlier in 0..at { holds(corpus, texts[earlier], text) }
   }
+}
+
+// A group that has the root, and the parts of each of its texts, has all that the root holds.
+pub proof fn has_all_rooted(corpus: Corpus, root: Version, group: [Version], texts: [Version]) {
+  require is_rooted(corpus, root, texts), group.has(root)
+  require every outer in group {
+    every inner: Version {
+      if holds(corpus, outer, inner) { group.has(inner) }
+    }
+  }
+
+  claim every text in texts { group.has(text) }
+  decreases texts.size
+
+  if texts.size > 0 { has_all_rooted(corpus, root, group, texts[..texts.size - 1]) }
 }
 
 pub data Link { outer: Version, inner: Version }

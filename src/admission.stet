@@ -1,0 +1,176 @@
+// Decides whether a document may enter an edition.
+import ./catalog { Edition }
+import ./clearance { Clearance }
+import ./contents { Version, holds, is_rooted }
+import ./corpus { Corpus }
+import ./survey { Reason, Retained, Survey, is_lawful, keeps, licenses_for }
+
+pub type Verdict = admit | admit_without(List<Removal>) | exclude(Reason)
+
+// A passage to remove from the text `within`, wherever the document holds that text.
+pub data Removal { passage: Text, within: Version, quoted: Version, reason: Reason }
+
+pub data Decision {
+  document: Text,
+  verdict: Verdict,
+  retained: List<Retained>,  // the document first, or nothing if it's excluded
+}
+
+pub fn Verdict.removals(self) -> [Removal] {
+  if self is :admit_without(removals) { removals } else { [] }
+}
+
+pub spec fn names(removals: [Removal], within: Version, passage: Str) -> Bool {
+  any removal in removals { removal.within == within and removal.passage == passage }
+}
+
+// The passage exists, and is taken from the work that the removal says.
+pub spec fn is_passage(corpus: Corpus, removal: Removal) -> Bool {
+  any excerpt in contents.excerpts(corpus, removal.within) {
+    excerpt.passage == removal.passage and removal.within.quoted_in(excerpt) == removal.quoted
+  }
+}
+
+// A document that isn't in the corpus has unknown terms.
+pub fn decide(corpus: Corpus, edition: Edition, document: Str) -> Decision {
+  spec rules = Clearance { corpus, edition }
+  spec root = Version { work: document }
+
+  claim result.document == document
+  claim if result.verdict is :exclude(_) {
+    result.retained.is_empty()
+  } else {
+    keeps(result.retained, root)
+  }
+
+  claim is_lawful(rules, result.retained)
+
+  // Every passage of a retained text is either retained too or named for removal, and never both.
+  claim every kept in result.retained {
+    every excerpt in contents.excerpts(corpus, kept.text) {
+      keeps(result.retained, kept.text.quoted_in(excerpt))
+        or names(result.verdict.removals(), kept.text, excerpt.passage)
+    }
+  }
+
+  claim every removal in result.verdict.removals() {
+    is_passage(corpus, removal)
+      and keeps(result.retained, removal.within)
+      and not keeps(result.retained, removal.quoted)
+  }
+
+  claim if result.verdict is :admit_without(removals) { removals.size > 0 }
+
+  // Nothing counts as retained if it's only found inside a passage that's removed.
+  claim is_rooted(corpus, root, result.retained.map(kept => kept.text))
+
+  // There's no lawful way to keep what's excluded or removed.
+  claim every plan: List<Retained> {
+    if is_lawful(rules, plan) {
+      (result.verdict is not :exclude(_) or not keeps(plan, root))
+        and every removal in result.verdict.removals() { not keeps(plan, removal.quoted) }
+    }
+  }
+
+  found = Survey(Clearance { corpus, edition }, document)
+  if found.barred.has(found.root) {
+    return Decision { document, verdict: :exclude(found.why_barred(found.root)), retained: [] }
+  }
+
+  retained = retained_texts(found)
+  removals = removed_passages(found, retained)
+  prove every kept in retained {
+    every excerpt in contents.excerpts(corpus, kept.text) {
+      holds(corpus, kept.text, kept.text.quoted_in(excerpt))
+    }
+  }
+
+  Decision {
+    document,
+    verdict: if removals.is_empty() { :admit } else { :admit_without(removals) },
+    retained,
+  }
+}
+
+fn retained_texts(found: Survey) -> List<Retained> {
+  proved require not found.barred.has(found.root)
+  claim keeps(result, found.root)
+  claim is_lawful(found.rules, result)
+  claim is_rooted(found.rules.corpus, found.root, result.map(kept => kept.text))
+  claim every kept in result { not found.barred.has(kept.text) }
+  claim every kept in result {
+    every inner: Version {
+      if holds(found.rules.corpus, kept.text, inner) {
+        keeps(result, inner) or found.barred.has(inner)
+      }
+    }
+  }
+
+  texts = contents.everything_in(found.rules.corpus, found.root, skipped: found.barred)
+  retained = texts.map(text => retain(found, text))
+  proof contents.has_all_rooted(found.rules.corpus, found.root, found.texts, texts)
+  prove every text in texts {
+    found.tainted.has(text) or survey.keeps_whole(retained, text)
+  }
+
+  prove retained.map(kept => kept.text) == texts
+  prove every text in texts { keeps(retained, text) }
+  retained
+}
+
+fn retain(found: Survey, text: Version) -> Retained {
+  claim result.text == text and result.is_cut == found.tainted.has(text)
+  claim found.rules.clears(
+    text.work,
+    clearance.Changes { is_translated: text.is_translated, is_cut: result.is_cut },
+    result.licenses,
+  )
+
+  is_cut = found.tainted.has(text)
+  licenses = licenses_for(found.rules, text, is_cut) else panic("a text with no licenses is barred")
+  Retained { text, is_cut, licenses }
+}
+
+fn removed_passages(found: Survey, retained: [Retained]) -> List<Removal> {
+  claim every kept in retained { names_barred_passages(found, kept.text, result) }
+  claim every removal in result {
+    keeps(retained, removal.within)
+      and found.barred.has(removal.quoted)
+      and is_passage(found.rules.corpus, removal)
+  }
+
+  var removals = List<Removal>()
+  for at, kept in retained {
+    invariant every done in retained[..at] { names_barred_passages(found, done.text, removals) }
+    invariant every removal in removals {
+      keeps(retained, removal.within)
+        and found.barred.has(removal.quoted)
+        and is_passage(found.rules.corpus, removal)
+    }
+
+    removals.append(barred_passages(found, kept.text))
+  }
+
+  removals
+}
+
+fn barred_passages(found: Survey, within: Version) -> List<Removal> {
+  claim names_barred_passages(found, within, result)
+  claim every removal in result {
+    removal.within == within
+      and found.barred.has(removal.quoted)
+      and is_passage(found.rules.corpus, removal)
+  }
+
+  contents.excerpts(found.rules.corpus, within).filter_map(excerpt => {
+    quoted = within.quoted_in(excerpt)
+    if not found.barred.has(quoted) { return none }
+    Removal { passage: excerpt.passage, within, quoted, reason: found.why_barred(quoted) }
+  })
+}
+
+spec fn names_barred_passages(found: Survey, within: Version, removals: [Removal]) -> Bool {
+  every excerpt in contents.excerpts(found.rules.corpus, within) {
+    not found.barred.has(within.quoted_in(excerpt)) or names(removals, within, excerpt.passage)
+  }
+}

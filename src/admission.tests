@@ -1,0 +1,54 @@
+import ./catalog { Entry }
+import ./samples { academic, corpus_of, open, work }
+
+// Decides about the first of these works.
+fn decision(works: [Entry], edition: Edition = open) -> Decision {
+  decide(corpus_of(works), edition, works[0].id)
+}
+
+fn removed(works: [Entry]) -> List<Text> {
+  decision(works).verdict.removals().map(removal => "{removal.passage} in {removal.within.work}")
+}
+
+test "a document is admitted whole, with the licenses that were chosen" {
+  works = [work("a", "NC OR BY", ["b"]), work("b", "ND AND ZERO")]
+  expect decision(works).verdict == :admit
+  expect decision(works).retained.map(kept => kept.licenses) == [["BY"], ["ND", "ZERO"]]
+}
+
+test "a text with unknown terms is excluded, or removed" {
+  terms = each("", "Mystery", "BY OR Mystery")
+  expect decision([work("a", terms)]).verdict
+    == :exclude(Reason { work: "a", problem: :unknown_terms })
+  expect removed([work("a", "BY", ["b"]), work("b", terms)]) == ["from b in a"]
+  expect decide(corpus_of([]), open, "unlisted").verdict is :exclude(_)
+}
+
+test "a passage inside an excerpt is removed, and the rest of the excerpt stays" {
+  works = [work("a", "BY", ["b"]), work("b", "BY", ["c", "d"]), work("c", "NC"), work("d", "BY")]
+  expect removed(works) == ["from c in b"]
+  expect decision(works).retained.map(kept => (kept.text.work, kept.is_cut))
+    == [("a", true), ("b", true), ("d", false)]
+  expect decision(works, academic).verdict == :admit
+}
+
+test "an excerpt that may not be cut is removed whole" {
+  works = [work("a", "BY", ["b"]), work("b", "ND", ["c", "d"]), work("c", "NC"), work("d", "BY")]
+  expect removed(works) == ["from b in a"]
+  expect decision(works).retained.size == 1
+}
+
+test "a removal moves the document to an alternative that allows cutting" {
+  expect decision([work("a", "ND OR BY")]).retained[0].licenses == ["ND"]
+  expect decision([work("a", "ND OR BY", ["lost"])]).retained[0].licenses == ["BY"]
+}
+
+test "a quotation may stay as it was written, and go where it's translated" {
+  works = [work("a", "BY", ["c"], translates: "b"), work("b", "BY", ["c"]), work("c", "ND")]
+  expect removed(works) == ["from c in b"]
+  expect decision(works).retained.map(kept => kept.text.work) == ["a", "b", "c"]
+}
+
+test "works that quote each other are both kept" {
+  expect decision([work("a", "ND", ["b"]), work("b", "ND", ["a"])]).verdict == :admit
+}
