@@ -1,4 +1,5 @@
 // Decides whether a document may enter an edition.
+import ./attribution { has_no_repeats, owes_credit }
 import ./catalog { Edition }
 import ./clearance { Clearance }
 import ./contents { Version, holds, is_rooted }
@@ -14,6 +15,7 @@ pub data Decision {
   document: Text,
   verdict: Verdict,
   retained: List<Retained>,  // the document first, or nothing if it's excluded
+  attributions: List<Text>,
 }
 
 pub fn Verdict.removals(self) -> [Removal] {
@@ -64,6 +66,12 @@ pub fn decide(corpus: Corpus, edition: Edition, document: Str) -> Decision {
   // Nothing counts as retained if it's only found inside a passage that's removed.
   claim is_rooted(corpus, root, result.retained.map(kept => kept.text))
 
+  claim has_no_repeats(result.attributions)
+  claim every source: Text {
+    result.attributions.has(source)
+      == any kept in result.retained { owes_credit(corpus, kept, source) }
+  }
+
   // There's no lawful way to keep what's excluded or removed.
   claim every plan: List<Retained> {
     if is_lawful(rules, plan) {
@@ -74,7 +82,12 @@ pub fn decide(corpus: Corpus, edition: Edition, document: Str) -> Decision {
 
   found = Survey(Clearance { corpus, edition }, document)
   if found.barred.has(found.root) {
-    return Decision { document, verdict: :exclude(found.why_barred(found.root)), retained: [] }
+    return Decision {
+      document,
+      verdict: :exclude(found.why_barred(found.root)),
+      retained: [],
+      attributions: [],
+    }
   }
 
   retained = retained_texts(found)
@@ -89,6 +102,7 @@ pub fn decide(corpus: Corpus, edition: Edition, document: Str) -> Decision {
     document,
     verdict: if removals.is_empty() { :admit } else { :admit_without(removals) },
     retained,
+    attributions: attribution.sources_to_credit(corpus, retained),
   }
 }
 

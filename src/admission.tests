@@ -52,3 +52,19 @@ test "a quotation may stay as it was written, and go where it's translated" {
 test "works that quote each other are both kept" {
   expect decision([work("a", "ND", ["b"]), work("b", "ND", ["a"])]).verdict == :admit
 }
+
+test "a source is credited once, however many of its texts are kept" {
+  sequel = Entry { ..work("c", "BY"), source: " B " }
+  works = [work("a", "BY", ["b", "c"], translates: "b"), work("b", "BY AND UNCUT", ["a"]), sequel]
+  expect decision(works).attributions == ["A", "B"]
+}
+
+test "a source is only credited if the chosen license asks for it" {
+  expect decision([work("a", "ZERO OR BY", ["b"]), work("b", "BY OR ZERO")]).attributions == ["B"]
+}
+
+test "nothing inside a removed passage is credited, unless it's kept elsewhere" {
+  inside = [work("b", "NC", ["c", "d"]), work("c", "BY"), work("d", "BY")]
+  expect decision([work("a", "BY", ["b", "d"])] + inside).attributions == ["A", "D"]
+  expect decision([work("a", "ND", ["b", "d"])] + inside).attributions == []
+}
