@@ -4,6 +4,7 @@ import ./catalog { Edition }
 import ./clearance { Clearance }
 import ./contents { Version, holds, is_rooted }
 import ./corpus { Corpus }
+import ./requests { Request }
 import ./survey { Reason, Retained, Survey, is_lawful, keeps, licenses_for }
 
 pub type Verdict = admit | admit_without(List<Removal>) | exclude(Reason)
@@ -16,6 +17,7 @@ pub data Decision {
   verdict: Verdict,
   retained: List<Retained>,  // the document first, or nothing if it's excluded
   attributions: List<Text>,
+  requests: List<Request>,  // together, these would let the document in whole
 }
 
 pub fn Verdict.removals(self) -> [Removal] {
@@ -87,6 +89,7 @@ pub fn decide(corpus: Corpus, edition: Edition, document: Str) -> Decision {
       verdict: :exclude(found.why_barred(found.root)),
       retained: [],
       attributions: [],
+      requests: requests.for_document(found),
     }
   }
 
@@ -103,6 +106,7 @@ pub fn decide(corpus: Corpus, edition: Edition, document: Str) -> Decision {
     verdict: if removals.is_empty() { :admit } else { :admit_without(removals) },
     retained,
     attributions: attribution.sources_to_credit(corpus, retained),
+    requests: requests.for_document(found),
   }
 }
 
