@@ -1,0 +1,30 @@
+import ./samples { corpus_of, open, work }
+
+test "a source that's removed from one document is credited if another keeps it" {
+  documents = [
+    work("a", "BY", ["closed"], translates: "x"),
+    work("b", "BY", ["poem", "a"]),
+    work("c", "NC", ["y"]),
+  ]
+  others = [
+    work("x", "BY", ["poem"]),
+    work("poem", "ND"),
+    work("closed", "CLOSED", ["y"]),
+    work("y", "BY"),
+  ]
+  review = of_edition(corpus_of(documents, others), open)
+  expect review.decisions.map(decision => decision.attributions)
+    == [["A", "X"], ["B", "POEM", "A", "X"], []]
+  expect review.attributions == ["A", "X", "B", "POEM"]
+}
+
+test "each request is listed once, and the one that helps most comes first" {
+  documents = [work("a", "BY", ["lost", "c"]), work("b", "ND", ["c"]), work("c", "NC")]
+  review = of_edition(corpus_of(documents), open)
+  expect review.requests.map(petition => (petition.request.work, petition.documents))
+    == [("c", ["a", "b", "c"]), ("lost", ["a"])]
+  expect review.requests[0].source == "C" and review.requests[1].source is none
+}
+
+expect of_edition(corpus_of([]), open)
+  == Review { edition: "open", decisions: [], attributions: [], requests: [] }
