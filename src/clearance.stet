@@ -9,7 +9,7 @@ pub data Clearance { corpus: read Corpus, edition: read Edition }
 pub data Changes { is_translated: Bool = false, is_cut: Bool = false }
 
 // What keeps a license from suiting an edition.
-pub data Gap { missing_permissions: List<Text>, unmet_obligations: List<Text> }
+pub data Gap { license: Text, missing_permissions: List<Text>, unmet_obligations: List<Text> }
 
 pub fn Gap.size(self) -> Int { @missing_permissions.size + @unmet_obligations.size }
 
@@ -58,6 +58,7 @@ pub fn Clearance.gap(self, license: License, changes: Changes) -> Gap {
   if changes.is_translated { needed.extend(@corpus.to_translate) }
   if changes.is_cut { needed.extend(@corpus.to_cut) }
   Gap {
+    license: license.name,
     missing_permissions: without(needed, license.permits),
     unmet_obligations: without(license.obligations, @edition.accepts),
   }

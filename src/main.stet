@@ -1,6 +1,7 @@
 // The command, which reads a catalog and prints the library's review of each edition.
 import cli
 import io
+import json
 import system
 import ./catalog { Edition }
 import ./corpus { Corpus }
@@ -11,9 +12,12 @@ import ./review
 data Options {
   catalog: cli.FileOrDash,  // a JSON file, or - for standard input
   edition: Text?,           // review only this edition
+  as_json: Bool,            // print each edition as one line of JSON
 }
 
-Options is cli.Cli { catalog as "CATALOG", edition as "-e --edition NAME" }
+Options is cli.Cli {
+  catalog as "CATALOG", edition as "-e --edition NAME", as_json as "--json"
+}
 
 table Trouble     | exit_code: u8 {
   invalid_catalog | 1
@@ -48,8 +52,13 @@ fn run(options: Options) {
   editions = chosen_editions(corpus, options.edition)
   io.with_stdout(print => {
     for at, edition in editions {
-      if at > 0 { print("\n") }
-      print(report.as_text(review.of_edition(corpus, edition)))
+      reviewed = review.of_edition(corpus, edition)
+      if options.as_json {
+        print(json.encode(reviewed) + "\n")
+      } else {
+        if at > 0 { print("\n") }
+        print(report.as_text(reviewed))
+      }
     }
   }) catch e {
     fail Failure { trouble: :lost_output, message: "the output is incomplete: {e}" }

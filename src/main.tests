@@ -24,6 +24,18 @@ test "one edition can be reviewed by itself" with scenarios {
   })
 }
 
+test "--json prints each edition's review on a line of its own" with scenarios {
+  with_tool(() => {
+    corpus = Corpus(catalog.read(demo))
+    lines = run_command("catalog.json --json").stdout.lines().map(line => "{line}")
+    expect lines.map(line => json.decode<review.Review>(line))
+      == corpus.editions.map(edition => review.of_edition(corpus, edition))
+    expect lines[0].contains(`"document":"folk-tale","verdict":"admit"`)
+    expect lines[0].contains(`"verdict":{"admit_without":[{"passage":"closing stanza"`)
+    expect lines[0].contains(`"verdict":{"exclude":{"work":"pamphlet","problem":"unknown_terms"}}`)
+  })
+}
+
 test "wrong arguments exit with 2" with scenarios {
   with_tool(() => {
     expect run_command("x")

@@ -155,17 +155,19 @@ test "a decision matches the model" (sketches: [Sketch; 4], is_open: Bool) {
 // Splits each request into requests for a single permission or waiver.
 fn smallest_pieces(requests: [Request]) -> List<Request> {
   requests.flat_map(request => {
-    :exception(name, gap) = request.ask else return [request]
+    :exception(gap) = request.ask else return [request]
     gaps = gap.missing_permissions.map(word => Gap {
+      ..gap,
       missing_permissions: [word],
       unmet_obligations: [],
     })
       + gap.unmet_obligations.map(word => Gap {
+        ..gap,
         missing_permissions: [],
         unmet_obligations: [word],
       })
 
-    gaps.map(piece => Request { work: request.work, ask: :exception(name, piece) })
+    gaps.map(piece => Request { work: request.work, ask: :exception(piece) })
   })
 }
 
@@ -193,8 +195,8 @@ fn Model.granting(self, requests: [Request]) -> Model {
       :terms | :license_entry(_) => for edit entry in given.documents {
         if entry.id == request.work { entry.terms = "ZERO" }
       }
-      :exception(name, gap) => for edit license in given.licenses {
-        if license.name == "{name}-{request.work}" {
+      :exception(gap) => for edit license in given.licenses {
+        if license.name == "{gap.license}-{request.work}" {
           license.permits.extend(gap.missing_permissions)
           license.obligations.retain(obligation => not gap.unmet_obligations.has(obligation))
         }

@@ -63,14 +63,14 @@ fn ask_text(ask: Ask) -> Text {
     :listing => "find this work, and add it to the catalog"
     :terms => "find out its terms"
     :license_entry(name) => "add {name} to the table of licenses"
-    :exception(license, gap) => {
+    :exception(gap) => {
       var wishes = List<Text>()
       if gap.missing_permissions.size > 0 {
         wishes.push("permit {gap.missing_permissions.join(", ")}")
       }
 
       if gap.unmet_obligations.size > 0 { wishes.push("waive {gap.unmet_obligations.join(", ")}") }
-      "ask to {wishes.join(" and ")}, as an exception to {license}"
+      "ask to {wishes.join(" and ")}, as an exception to {gap.license}"
     }
   }
 }

@@ -8,10 +8,10 @@ import ./terms { Terms }
 pub data Request { work: Text, ask: Ask }
 
 pub type Ask =
-  | listing                             // the work isn't in the catalog
-  | terms                               // it's there, but states no terms
-  | license_entry(Text)                 // its terms name a license that isn't in the table
-  | exception(license: Text, gap: Gap)  // its owner would have to grant or waive these
+  | listing              // the work isn't in the catalog
+  | terms                // it's there, but states no terms
+  | license_entry(Text)  // its terms name a license that isn't in the table
+  | exception(Gap)       // its owner would have to grant or waive these
 
 pub fn for_document(found: Survey) -> List<Request> {
   unfit = Set.of(found.unfit)
@@ -26,7 +26,7 @@ fn asks(rules: Clearance, text: Version) -> List<Ask> {
   terms = known_terms(rules.corpus, text.work) else return questions(rules.corpus, text.work)
   changes = Changes { is_translated: text.is_translated }
   gaps = Map.of(terms.names(), name => (name, rules.gap(rules.corpus.licenses[name], changes)))
-  licenses_to_extend(terms, gaps).map(name => Ask.exception(name, gaps[name]))
+  licenses_to_extend(terms, gaps).map(name => Ask.exception(gaps[name]))
 }
 
 // What the curators have to find out about a work whose terms are unknown.

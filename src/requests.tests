@@ -10,7 +10,7 @@ fn wanted(works: [Entry]) -> List<Request> {
 fn exception(id: Str, license: Str, permit: [Text], waive: [Text] = []) -> Request {
   Request {
     work: id,
-    ask: :exception(license, Gap { missing_permissions: permit, unmet_obligations: waive }),
+    ask: :exception(Gap { license, missing_permissions: permit, unmet_obligations: waive }),
   }
 }
 

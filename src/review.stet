@@ -1,11 +1,12 @@
 // Reviews every document for one edition.
+import json { Json }
 import ./admission { Decision }
 import ./attribution { has_no_repeats, owes_credit }
 import ./catalog { Edition }
 import ./corpus { Corpus }
 import ./requests { Request }
 
-pub data Review {
+pub data Review is Json {
   edition: Text,
   decisions: List<Decision>,  // in the catalog's order
   attributions: List<Text>,
