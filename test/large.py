@@ -1,0 +1,68 @@
+#!/usr/bin/env python3
+"""Runs the built program, $PROGRAM, on catalogs that are large, deep or tangled."""
+import json
+import os
+import subprocess
+
+LICENSES = [
+    {"name": "BY", "permits": ["share", "sell", "adapt"], "needs_attribution": True},
+    {"name": "NC", "permits": ["share", "adapt"], "needs_attribution": True},
+]
+
+
+def work(name, terms="BY", quotes=(), translates=None):
+    return {
+        "id": name,
+        "source": name.upper(),
+        "terms": terms,
+        "translation_of": translates,
+        "excerpts": [{"passage": f"from {quoted}", "from": quoted} for quoted in quotes],
+    }
+
+
+def review(documents, other_works):
+    catalog = {
+        "licenses": LICENSES,
+        "to_translate": ["adapt"],
+        "to_cut": ["adapt"],
+        "editions": [{"name": "open", "uses": ["share", "sell"]}],
+        "documents": documents,
+        "other_works": other_works,
+    }
+    with open("catalog.json", "w") as file:
+        file.write(json.dumps(catalog))
+    command = [os.environ["PROGRAM"], "catalog.json"]
+    subprocess.run(command, check=True, stdout=subprocess.DEVNULL)
+    return json.loads(subprocess.check_output(command + ["--json"]))
+
+
+def removed(decision):
+    return [(each["within"]["work"], each["passage"]) for each in decision["verdict"]["admit_without"]]
+
+
+def many_documents(count=100_000):
+    documents = [work(f"d{n}", "NC OR BY", [f"q{n % 1000}", "poem"]) for n in range(count)]
+    result = review(documents, [work(f"q{n}") for n in range(1000)] + [work("poem", "NC")])
+    assert [removed(each) for each in result["decisions"]] == [[(f"d{n}", "from poem")] for n in range(count)]
+    assert len(result["attributions"]) == count + 1000
+    assert [len(each["documents"]) for each in result["requests"]] == [count]
+
+
+def deep_translations(depth=100_000):
+    works = [work(f"w{n}", translates=f"w{n + 1}") for n in range(depth)]
+    [decision] = review(works[:1], works[1:])["decisions"]
+    assert decision["verdict"] == {"exclude": {"work": f"w{depth}", "problem": "unknown_terms"}}
+
+
+def tangled_excerpts(depth=50_000):
+    """Each work quotes both works on the next level, so there are 2^depth routes to the last."""
+    works = [work(f"{side}{n}", quotes=[f"a{n + 1}", f"b{n + 1}"]) for n in range(depth) for side in "ab"]
+    works += [work(f"a{depth}"), work(f"b{depth}", "NC")]
+    [decision] = review(works[:1], works[1:])["decisions"]
+    assert removed(decision) == [(f"{side}{depth - 1}", f"from b{depth}") for side in "ab"]
+    assert len(decision["attributions"]) == 2 * depth
+
+
+many_documents()
+deep_translations()
+tangled_excerpts()
