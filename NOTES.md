@@ -23,3 +23,18 @@
 4. An attribution list names every required source exactly once, and none that was removed.
 5. Nothing is excluded or removed if its terms offer a way to keep it.
 6. If all of a document's requests are granted, it's admitted whole, and none of them is needless.
+
+## Other rules
+- Ids, license names, permissions and obligations match only if they're spelled exactly alike.
+- Two sources are the same if they differ only in spacing, or in how an accent is encoded.
+- A license's name has only ASCII letters, digits and `. + - _`. Terms can't nest 100 parentheses deep.
+- The whole catalog is refused for an unknown field, a name that's listed twice, terms that can't be
+  parsed, an edition with no uses, or a work that's a translation of itself, however indirectly.
+- Works may quote each other, or themselves.
+- A work that one document holds both as written and in translation is judged separately for each.
+- A source is credited if any retained text needs it, even if another of its texts was removed.
+  Sources are listed in the order that they first appear.
+- Among alternatives, a request is for the one with the fewest permissions and waivers to ask for.
+  Each `OR` is weighed by itself, so with several of them the total may not be the least possible.
+- Permission to cut is never requested, since requests aim to leave nothing to cut.
+- A work with unknown terms gets a request to find them out. They may then turn out not to suit.
