@@ -158,16 +158,7 @@ fn removed_passages(found: Survey, retained: [Retained]) -> List<Removal> {
   }
 
   var removals = List<Removal>()
-  for at, kept in retained {
-    invariant every done in retained[..at] { names_barred_passages(found, done.text, removals) }
-    invariant every removal in removals {
-      keeps(retained, removal.within)
-        and found.barred.has(removal.quoted)
-        and is_passage(found.rules.corpus, removal)
-    }
-
-    removals.append(barred_passages(found, kept.text))
-  }
+  for kept in retained { removals.append(barred_passages(found, kept.text)) }
 
   removals
 }

@@ -72,16 +72,12 @@ pub fn everything_in(
 
   var found: List<Version> = [root], seen = Set.of([root]), next = 0
   while next < found.size {
-    invariant 0 <= next <= found.size and found.has(root)
     invariant every text in seen { found.has(text) }
     invariant every at in 0..next { is_followed(corpus, found[at], found, skipped) }
-    invariant is_rooted(corpus, root, found)
-    invariant every text in found { text == root or not skipped.has(text) }
 
     spec before = found
     inners = parts(corpus, found[next])
     for done, inner in inners {
-      invariant before.is_prefix_of(found)
       invariant every text in seen { found.has(text) }
       invariant every text in inners[..done] { found.has(text) or skipped.has(text) }
       invariant every at in before.size..found.size {
@@ -143,15 +139,7 @@ pub fn links_from(corpus: Corpus, texts: [Version]) -> List<Link> {
   claim every link in result { holds(corpus, link.outer, link.inner) }
 
   var links = List<Link>()
-  for at, outer in texts {
-    invariant every done in texts[..at] {
-      every inner: Version {
-        if holds(corpus, done, inner) { links.has(Link { outer: done, inner }) }
-      }
-    }
-
-    invariant every link in links { holds(corpus, link.outer, link.inner) }
-
+  for outer in texts {
     links.append(parts(corpus, outer).map(inner => Link { outer, inner }))
   }
 

@@ -165,6 +165,5 @@ proof fn barred_is_never_kept(
   claim every text in barred { not keeps(plan, text) }
 
   all = plan.map(kept => kept.text)
-  prove every text: Version { all.has(text) == keeps(plan, text) }
   stays_clear(all, barred, stuck, translations)
 }

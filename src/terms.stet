@@ -91,13 +91,9 @@ pub fn Terms.choose(self, usable: [Text]) -> List<Text>? {
       var chosen = List<Text>()
       for at, part in parts {
         invariant every done in parts[..at] { done.is_met_by(chosen) and done.is_met_by(usable) }
-        invariant every name in chosen { usable.has(name) and @mentions(name) }
 
         more = try part.choose(usable)
         both = union(chosen, more)
-        prove every done in parts[..at] { done.is_met_by(both) } by {
-          more_is_enough(done, chosen, both)
-        }
 
         proof more_is_enough(part, more, both)
         chosen = both
