@@ -125,8 +125,8 @@ fn retained_texts(found: Survey) -> List<Retained> {
   }
 
   texts = contents.everything_in(found.rules.corpus, found.root, skipped: found.barred)
-  retained = texts.map(text => retain(found, text))
   proof contents.has_all_rooted(found.rules.corpus, found.root, found.texts, texts)
+  retained = texts.map(text => retain(found, text))
   prove every text in texts {
     found.tainted.has(text) or survey.keeps_whole(retained, text)
   }
@@ -137,6 +137,7 @@ fn retained_texts(found: Survey) -> List<Retained> {
 }
 
 fn retain(found: Survey, text: Version) -> Retained {
+  proved require found.texts.has(text) and not found.barred.has(text)
   claim result.text == text and result.is_cut == found.tainted.has(text)
   claim found.rules.clears(
     text.work,
@@ -145,8 +146,9 @@ fn retain(found: Survey, text: Version) -> Retained {
   )
 
   is_cut = found.tainted.has(text)
-  licenses = licenses_for(found.rules, text, is_cut) else panic("a text with no licenses is barred")
-  Retained { text, is_cut, licenses }
+  licenses = licenses_for(found.rules, text, is_cut)
+  prove licenses is not none  // The rules hold without the help of the panic below.
+  Retained { text, is_cut, licenses: licenses else panic("a text with no licenses is barred") }
 }
 
 fn removed_passages(found: Survey, retained: [Retained]) -> List<Removal> {

@@ -55,6 +55,9 @@ pub type Survey {
     }
   }
   claim every text in @barred { @tainted.has(text) }
+  claim every text in @texts {
+    @barred.has(text) or not cannot_be_cleared(@rules, text, @tainted.has(text))
+  }
 
   // No lawful plan keeps a barred text, or keeps a tainted one whole.
   claim every plan: List<Retained> {
@@ -103,7 +106,7 @@ pub fn licenses_for(rules: Clearance, text: Version, is_cut: Bool) -> List<Text>
   rules.licenses_for(text.work, Changes { is_translated: text.is_translated, is_cut })
 }
 
-spec fn cannot_be_cleared(rules: Clearance, text: Version, is_cut: Bool) -> Bool {
+pub spec fn cannot_be_cleared(rules: Clearance, text: Version, is_cut: Bool) -> Bool {
   every licenses: List<Text> {
     not rules.clears(text.work, Changes { is_translated: text.is_translated, is_cut }, licenses)
   }
@@ -111,6 +114,9 @@ spec fn cannot_be_cleared(rules: Clearance, text: Version, is_cut: Bool) -> Bool
 
 fn without_licenses(rules: Clearance, texts: [Version], is_cut: Bool) -> List<Version> {
   claim every text in result { texts.has(text) and cannot_be_cleared(rules, text, is_cut) }
+  claim every text in texts {
+    result.has(text) or not cannot_be_cleared(rules, text, is_cut)
+  }
 
   texts.filter(text => licenses_for(rules, text, is_cut) is none)
 }
