@@ -4,6 +4,7 @@ import ./admission { Decision, decide }
 import ./catalog { Catalog, Edition, Entry, Excerpt, License }
 import ./clearance { Gap }
 import ./corpus { Corpus }
+import ./generated { any_catalog }
 import ./requests { Request }
 import ./samples { academic, catalog_of, open }
 
@@ -63,26 +64,64 @@ type Part = (Text, Bool)
 data Model { given: Catalog, edition: Edition }
 
 fn Model.entry(self, part: Part) -> Entry? {
-  @given.documents.first_where(entry => entry.id == part.0)
+  (@given.documents + @given.other_works).first_where(entry => entry.id == part.0)
 }
 
 fn Model.license(self, name: Str) -> License? {
   @given.licenses.first_where(license => license.name == name)
 }
 
-fn Model.choice(self, part: Part, is_cut: Bool) -> List<Text>? {
-  terms = try (try @entry(part)).terms
-  options: List<List<Text>> =
-    terms.split_text(" OR ").map(option => option.split_text(" AND ").map(name => "{name}"))
-  if options.any(option => option.any(name => @license(name) is none)) { return none }
+fn words_of(terms: Str) -> List<Text> {
+  terms.replace("(", "( ").replace(")", " )").words().map(word => "{word}")
+}
 
-  options.first_where(option => option.all(name => {
-    license = @license(name) else return false
-    @edition.uses.all(use => license.permits.has(use))
-      and license.obligations.all(obligation => @edition.accepts.has(obligation))
-      and (license.permits.has("translate") or not part.1)
-      and (license.permits.has("cut") or not is_cut)
-  }))
+// Multiplies the terms out. Each option is a list of licenses, and the preferred ones come first.
+fn options_in(words: [Text]) -> List<List<Text>> {
+  if outside_parentheses(words, "OR") is some(at) {
+    return options_in(words[..at]) + options_in(words[at + 1..])
+  }
+
+  if outside_parentheses(words, "AND") is some(at) {
+    rights = options_in(words[at + 1..])
+    return options_in(words[..at])
+      .flat_map(left => rights.map(right => Set.of(left + right).keys()))
+  }
+
+  if words.size == 1 { [[words[0]]] } else { options_in(words[1..words.size - 1]) }
+}
+
+fn outside_parentheses(words: [Text], wanted: Str) -> Int? {
+  var depth = 0
+  for at, word in words {
+    if word == wanted and depth == 0 { return at }
+    if word == "(" { depth += 1 }
+    if word == ")" { depth -= 1 }
+  }
+
+  none
+}
+
+// Returns none if the terms are unknown.
+fn Model.options(self, part: Part) -> List<List<Text>>? {
+  words = words_of(try (try @entry(part)).terms)
+  if words.is_empty() { return none }
+  options = options_in(words)
+  if options.any(option => option.any(name => @license(name) is none)) { none } else { options }
+}
+
+// Counts the permissions and waivers that it would take to publish a part under this license.
+fn Model.shortfall(self, name: Str, part: Part, is_cut: Bool) -> Int {
+  license = @license(name) else panic("the terms are known")
+  var needed = Set.of(@edition.uses)
+  if part.1 { needed.extend(@given.to_translate) }
+  if is_cut { needed.extend(@given.to_cut) }
+  needed.count(use => not license.permits.has(use))
+    + license.obligations.count(obligation => not @edition.accepts.has(obligation))
+}
+
+fn Model.choice(self, part: Part, is_cut: Bool) -> List<Text>? {
+  options = try @options(part)
+  options.first_where(option => option.all(name => @shortfall(name, part, is_cut) == 0))
 }
 
 // `around` has the parts that we're already inside, so that mutual quotation comes to an end.
@@ -111,7 +150,10 @@ fn Model.publish(self, part: Part, edit outcome: Outcome) {
   entry = @entry(part) else panic("it can stay")
   licenses = @choice(part, is_cut: not @is_whole(part)) else panic("it can stay")
   outcome.kept[part] = licenses
-  if licenses.any(name => name != "ZERO") { outcome.credited.add(entry.source) }
+  if @given.licenses.any(license => license.needs_attribution and licenses.has(license.name)) {
+    outcome.credited.add(entry.source.words().list().join(" "))
+  }
+
   if entry.translation_of is some(original) { @publish((original, true), edit outcome) }
   for excerpt in entry.excerpts {
     quoted: Part = (excerpt.from, part.1)
@@ -123,8 +165,7 @@ fn Model.publish(self, part: Part, edit outcome: Outcome) {
   }
 }
 
-test "a decision matches the model" (sketches: [Sketch; 4], is_open: Bool) {
-  model = Model { given: catalog_from(sketches), edition: if is_open { open } else { academic } }
+fn expect_decisions(model: Model) {
   for entry in model.given.documents {
     root: Part = (entry.id, false)
     var expected = Outcome {}
@@ -150,6 +191,16 @@ test "a decision matches the model" (sketches: [Sketch; 4], is_open: Bool) {
     expect decision.retained.size == expected.kept.size and removals.size == expected.removed.size
     expect decision.attributions.size == expected.credited.size
   }
+}
+
+test "a decision matches the model" (sketches: [Sketch; 4], is_open: Bool) {
+  edition = if is_open { open } else { academic }
+  expect_decisions(Model { given: catalog_from(sketches), edition })
+}
+
+test "a decision matches the model, whatever the table and the terms" (seed: u64) {
+  given = any_catalog(seed, each(0..10))
+  for edition in given.editions { expect_decisions(Model { given, edition }) }
 }
 
 // Splits each request into requests for a single permission or waiver.

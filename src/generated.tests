@@ -1,0 +1,87 @@
+// Small random catalogs, in which the table, the editions, the terms and the links all vary. They
+// use few words, so that those often overlap.
+import random { Rng }
+import ./catalog { Catalog, Edition, Entry, Excerpt, License }
+
+const permissions: List<Text> = ["share", "sell", "adapt", "abridge"]
+const obligations: List<Text> = ["share-alike", "register"]
+const license_names: List<Text> = ["K", "L", "M", "N", "P"]
+const ids: List<Text> = ["a", "b", "c", "d", "e", "f"]
+const sources: List<Text> = ["Ann", "Bo Lee", " Bo  Lee", "Cy", "Di", "Ed"]
+
+// Each seed gives many catalogs, so a test can try more of them than it's given seeds.
+pub fn any_catalog(seed: u64, number: Int) -> Catalog {
+  var rng = random.stream(seed, number)
+  var entries = List<Entry>()
+  for at in 0..ids.size { entries.push(any_entry(edit rng, at)) }
+  rng.shuffle(edit entries)
+
+  var licenses = List<License>()
+  for name in license_names {
+    licenses.push(License {
+      name,
+      permits: some_of(edit rng, permissions, 0.8),
+      needs_attribution: rng.chance(0.7),
+      obligations: some_of(edit rng, obligations, 0.15),
+    })
+  }
+
+  var editions = List<Edition>()
+  for name in ["first", "second"] {
+    editions.push(Edition {
+      name,
+      uses: [one_of(edit rng, permissions)] + some_of(edit rng, permissions, 0.15),
+      accepts: some_of(edit rng, obligations, 0.5),
+    })
+  }
+
+  Catalog {
+    licenses,
+    to_translate: some_of(edit rng, permissions, 0.35),
+    to_cut: some_of(edit rng, permissions, 0.35),
+    editions,
+    documents: entries[..4],
+    other_works: entries[4..],
+  }
+}
+
+fn any_entry(edit rng: Rng, at: Int) -> Entry {
+  var entry = Entry { id: ids[at], source: one_of(edit rng, sources) }
+  entry.terms = match rng.below(40) {
+    0 => none
+    1 => " "
+    else => any_terms(edit rng, rng.between(1, 6))
+  }
+
+  // A catalog with a circle of translations is refused, so a work only translates a later one.
+  if rng.chance(0.3) { entry.translation_of = any_work(edit rng, ids[at + 1..]) }
+  for n in 0..rng.below(3) {
+    entry.excerpts.push(Excerpt { passage: "p{n}", from: any_work(edit rng, ids) })
+  }
+
+  entry
+}
+
+fn any_work(edit rng: Rng, listed: [Text]) -> Text {
+  if listed.is_empty() or rng.chance(0.05) { "unlisted" } else { one_of(edit rng, listed) }
+}
+
+// Returns terms with this many names. X and Y aren't in the table.
+fn any_terms(edit rng: Rng, size: Int) -> Text {
+  if size == 1 {
+    if rng.chance(0.03) { return one_of(edit rng, ["X", "Y"]) }
+    return one_of(edit rng, license_names)
+  }
+
+  left_size = rng.between(1, size - 1)
+  left = any_terms(edit rng, left_size)
+  right = any_terms(edit rng, size - left_size)
+  if rng.chance(0.5) { return "{left} AND {right}" }
+  if rng.chance(0.7) { "({left} OR {right})" } else { "{left} OR {right}" }
+}
+
+fn one_of(edit rng: Rng, words: [Text]) -> Text { words[rng.below(words.size)] }
+
+fn some_of(edit rng: Rng, words: [Text], chance: F64) -> List<Text> {
+  words.filter(_ => rng.chance(chance))
+}
