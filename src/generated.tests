@@ -2,6 +2,8 @@
 // use few words, so that those often overlap.
 import random { Rng }
 import ./catalog { Catalog, Edition, Entry, Excerpt, License }
+import ./corpus { Corpus }
+import ./review
 
 const permissions: List<Text> = ["share", "sell", "adapt", "abridge"]
 const obligations: List<Text> = ["share-alike", "register"]
@@ -84,4 +86,22 @@ fn one_of(edit rng: Rng, words: [Text]) -> Text { words[rng.below(words.size)] }
 
 fn some_of(edit rng: Rng, words: [Text], chance: F64) -> List<Text> {
   words.filter(_ => rng.chance(chance))
+}
+
+// The tests that use these catalogs would show little if nearly every document ended the same way.
+test "each verdict, and each reason for one, is common" {
+  var counts = Map<Text, Int>()
+  for number in 0..250 {
+    corpus = Corpus(any_catalog(1, number))
+    for decision in review.of_edition(corpus, corpus.editions[0]).decisions {
+      counts.increment(match decision.verdict {
+        :admit => "admit"
+        :admit_without(_) => "admit_without"
+        :exclude(reason) => reason.problem.name
+      })
+    }
+  }
+
+  expect counts.size == 5
+  for _, count in counts { expect count >= 20 }
 }

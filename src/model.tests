@@ -1,12 +1,15 @@
-// Compares decisions on small generated corpora with a slow, plain model, which calls none of the
+// Compares reviews of small generated corpora with a slow, plain model, which calls none of the
 // library's code. Requests are tried out by granting them.
-import ./admission { Decision, decide }
+import ./admission { Decision, Removal, decide }
 import ./catalog { Catalog, Edition, Entry, Excerpt, License }
 import ./clearance { Gap }
+import ./contents { Version }
 import ./corpus { Corpus }
 import ./generated { any_catalog }
 import ./requests { Request }
+import ./review { Petition }
 import ./samples { academic, catalog_of, open }
+import ./survey { Reason, Retained }
 
 table Id   | source: Str {
   a        | "Ann"
@@ -139,68 +142,132 @@ fn Model.can_stay(self, part: Part) -> Bool {
   if entry.translation_of is some(original) { @can_stay((original, true)) } else { true }
 }
 
-data Outcome {
-  kept: Map<Part, List<Text>> = Map(),
-  removed: Set<(Part, Text)> = Set(),
-  credited: Set<Text> = Set(),
+// The part, then its original, then that one's, and so on.
+fn Model.lineage(self, part: Part) -> List<Part> {
+  entry = @entry(part) else return [part]
+  original = entry.translation_of else return [part]
+  [part] + @lineage((original, true))
 }
 
-fn Model.publish(self, part: Part, edit outcome: Outcome) {
-  if outcome.kept.has(part) { return }
-  entry = @entry(part) else panic("it can stay")
-  licenses = @choice(part, is_cut: not @is_whole(part)) else panic("it can stay")
-  outcome.kept[part] = licenses
-  if @given.licenses.any(license => license.needs_attribution and licenses.has(license.name)) {
-    outcome.credited.add(entry.source.words().list().join(" "))
-  }
-
-  if entry.translation_of is some(original) { @publish((original, true), edit outcome) }
-  for excerpt in entry.excerpts {
-    quoted: Part = (excerpt.from, part.1)
-    if @can_stay(quoted) {
-      @publish(quoted, edit outcome)
-    } else {
-      outcome.removed.add((part, excerpt.passage))
+// Terms that couldn't suit even a whole text are named before a ban on cutting.
+fn Model.reason(self, part: Part) -> Reason {
+  for each in @lineage(part) {
+    if @options(each) is none { return Reason { work: each.0, problem: :unknown_terms } }
+    if @choice(each, is_cut: false) is none {
+      return Reason { work: each.0, problem: :unsuitable_terms }
     }
   }
+
+  for each in @lineage(part) {
+    if @choice(each, is_cut: not @is_whole(each)) is none {
+      return Reason { work: each.0, problem: :cannot_be_cut }
+    }
+  }
+
+  panic("it can stay")
 }
 
-fn expect_decisions(model: Model) {
-  for entry in model.given.documents {
-    root: Part = (entry.id, false)
-    var expected = Outcome {}
-    if model.can_stay(root) { model.publish(root, edit expected) }
+fn Model.inside(self, part: Part) -> List<Part> {
+  entry = @entry(part) else return []
+  quoted: List<Part> = entry.excerpts.map(excerpt => (excerpt.from, part.1))
+  if entry.translation_of is some(original) { [(original, true)] + quoted } else { quoted }
+}
 
-    decision = decide(Corpus(model.given), model.edition, entry.id)
-    removals = decision.verdict.removals()
-    expect (decision.verdict is :admit) == model.is_whole(root)
-    expect (decision.verdict is :exclude(_)) == not model.can_stay(root)
-    expect Outcome {
-      kept: Map.of(
-        decision.retained,
-        kept => ((kept.text.work, kept.text.is_translated), kept.licenses),
-      ),
-      removed: Set.of(
-        removals.map(
-          removal => ((removal.within.work, removal.within.is_translated), removal.passage)
-        )
-      ),
-      credited: Set.of(decision.attributions),
-    } == expected
+// The parts that are published, a level at a time.
+fn Model.kept(self, root: Part) -> List<Part> {
+  var kept = Set<Part>(), level: List<Part> = [root]
+  while not level.is_empty() {
+    level = level.filter(part => @can_stay(part) and kept.add(part)).flat_map(part => @inside(part))
+  }
 
-    expect decision.retained.size == expected.kept.size and removals.size == expected.removed.size
-    expect decision.attributions.size == expected.credited.size
+  kept.keys()
+}
+
+fn version(part: Part) -> Version { Version { work: part.0, is_translated: part.1 } }
+fn spelling(source: Str) -> Text { source.words().list().join(" ") }
+
+// All of a decision but its requests.
+fn Model.decision(self, document: Str) -> Decision {
+  root: Part = (document, false)
+  var retained = List<Retained>(), removals = List<Removal>(), attributions = List<Text>()
+  for part in @kept(root) {
+    entry = @entry(part) else panic("it can stay")
+    is_cut = not @is_whole(part)
+    licenses = @choice(part, is_cut) else panic("it can stay")
+    retained.push(Retained { text: version(part), is_cut, licenses })
+    if @given.licenses.any(license => license.needs_attribution and licenses.has(license.name)) {
+      attributions.push_unique(spelling(entry.source))
+    }
+
+    for excerpt in entry.excerpts {
+      quoted: Part = (excerpt.from, part.1)
+      if @can_stay(quoted) { continue }
+      removals.push(Removal {
+        passage: excerpt.passage,
+        within: version(part),
+        quoted: version(quoted),
+        reason: @reason(quoted),
+      })
+    }
+  }
+
+  Decision {
+    document,
+    verdict: if @is_whole(root) {
+      :admit
+    } else if @can_stay(root) {
+      :admit_without(removals)
+    } else {
+      :exclude(@reason(root))
+    },
+    retained,
+    attributions,
+    requests: [],
   }
 }
 
-test "a decision matches the model" (sketches: [Sketch; 4], is_open: Bool) {
-  edition = if is_open { open } else { academic }
-  expect_decisions(Model { given: catalog_from(sketches), edition })
+// Gathers the documents' own requests, which the tests below try out. A tie keeps their order.
+fn Model.petitions(self, decisions: [Decision]) -> List<Petition> {
+  requests = Set.of(decisions.flat_map(decision => decision.requests))
+  var petitions = List<Petition>()
+  for count in reverse 1..=decisions.size {
+    for request in requests {
+      waiting = decisions.filter(decision => decision.requests.has(request))
+      if waiting.size != count { continue }
+      petitions.push(Petition {
+        request,
+        source: @entry((request.work, false)).map(entry => spelling(entry.source)),
+        documents: waiting.map(decision => decision.document),
+      })
+    }
+  }
+
+  petitions
 }
 
-test "a decision matches the model, whatever the table and the terms" (seed: u64) {
+fn expect_review(model: Model) {
+  reviewed = review.of_edition(Corpus(model.given), model.edition)
+  decisions = model.given.documents.map(entry => model.decision(entry.id))
+  expect reviewed.edition == model.edition.name
+  expect reviewed.decisions.map(decision => Decision { ..decision, requests: [] }) == decisions
+
+  var attributions = List<Text>()
+  for source in decisions.flat_map(decision => decision.attributions) {
+    attributions.push_unique(source)
+  }
+
+  expect reviewed.attributions == attributions
+  expect reviewed.requests == model.petitions(reviewed.decisions)
+}
+
+test "a review matches the model" (sketches: [Sketch; 4], is_open: Bool) {
+  edition = if is_open { open } else { academic }
+  expect_review(Model { given: catalog_from(sketches), edition })
+}
+
+test "a review matches the model, whatever the table and the terms" (seed: u64) {
   given = any_catalog(seed, each(0..10))
-  for edition in given.editions { expect_decisions(Model { given, edition }) }
+  for edition in given.editions { expect_review(Model { given, edition }) }
 }
 
 // Splits each request into requests for a single permission or waiver.
