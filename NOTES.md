@@ -41,3 +41,7 @@
   Each `OR` is weighed by itself, so with several of them the total may not be the least possible.
 - Permission to cut is never requested, since requests aim to leave nothing to cut.
 - A work with unknown terms gets a request to find them out. They may then turn out not to suit.
+  Its other requests suppose that they will, so "NC AND Mystery" asks for an exception to NC too, and
+  "NC OR Mystery" doesn't.
+- A license that isn't in the table is requested for each work that names it, though one row settles
+  them all.

@@ -289,31 +289,31 @@ fn smallest_pieces(requests: [Request]) -> List<Request> {
   })
 }
 
-// Gives each work a private copy of the table's licenses, and amends those as requested. Unknown
-// terms turn out to allow everything.
+// Gives each work a private copy of the licenses that it names, and amends those as requested.
+// Whatever was unknown turns out to allow everything, and nothing else changes.
 fn Model.granting(self, requests: [Request]) -> Model {
-  var given = Catalog { ..@given, licenses: @given.licenses }
-  for edit entry in given.documents {
-    var words = List<Text>()
-    for word in (entry.terms else "").words() {
-      if @license(word) is some(license) {
-        given.licenses.push(License { ..license, name: "{word}-{entry.id}" })
-        words.push("{word}-{entry.id}")
-      } else {
-        words.push(word)
-      }
+  everything = @edition.uses + @given.to_translate
+  free = License { name: "FREE", permits: everything, needs_attribution: false }
+  var licenses: List<License> = [free], entries = @given.documents + @given.other_works
+  for edit entry in entries {
+    words = words_of(entry.terms else "")
+    for license in @given.licenses.filter(license => words.has(license.name)) {
+      licenses.push(License { ..license, name: "{license.name}-{entry.id}" })
     }
 
-    entry.terms = words.join(" ")
+    entry.terms = words
+      .map(word => if word is "AND" | "OR" | "(" | ")" { word } else { "{word}-{entry.id}" })
+      .join(" ")
   }
 
   for request in requests {
     match request.ask {
-      :listing => given.documents.push(samples.work(request.work, "ZERO"))
-      :terms | :license_entry(_) => for edit entry in given.documents {
-        if entry.id == request.work { entry.terms = "ZERO" }
+      :listing => entries.push(samples.work(request.work, "FREE"))
+      :terms => for edit entry in entries {
+        if entry.id == request.work and entry.terms == "" { entry.terms = "FREE" }
       }
-      :exception(gap) => for edit license in given.licenses {
+      :license_entry(name) => licenses.push(License { ..free, name: "{name}-{request.work}" })
+      :exception(gap) => for edit license in licenses {
         if license.name == "{gap.license}-{request.work}" {
           license.permits.extend(gap.missing_permissions)
           license.obligations.retain(obligation => not gap.unmet_obligations.has(obligation))
@@ -322,14 +322,47 @@ fn Model.granting(self, requests: [Request]) -> Model {
     }
   }
 
+  given = Catalog { ..@given, licenses, documents: entries, other_works: [] }
   Model { given, edition: @edition }
 }
 
-test "a document's requests are enough, and each is needed" (sketches: [Sketch; 4], is_open: Bool) {
-  model = Model { given: catalog_from(sketches), edition: if is_open { open } else { academic } }
-  pieces = smallest_pieces(decide(Corpus(model.given), model.edition, "a").requests)
-  expect model.granting(pieces).is_whole(("a", false))
+fn expect_requests(model: Model, document: Str) {
+  pieces = smallest_pieces(decide(Corpus(model.given), model.edition, document).requests)
+  granted = model.granting(pieces)
+  expect granted.is_whole((document, false))
+  expect decide(Corpus(granted.given), model.edition, document).verdict == :admit
   for at in 0..pieces.size {
-    expect not model.granting(pieces[..at] + pieces[at + 1..]).is_whole(("a", false))
+    expect not model.granting(pieces[..at] + pieces[at + 1..]).is_whole((document, false))
+  }
+}
+
+test "a document's requests are enough, and each is needed" (sketches: [Sketch; 4], is_open: Bool) {
+  edition = if is_open { open } else { academic }
+  expect_requests(Model { given: catalog_from(sketches), edition }, "a")
+}
+
+test "requests are enough and needed, whatever the table and the terms" (seed: u64) {
+  given = any_catalog(seed, each(0..10))
+  expect_requests(Model { given, edition: given.editions[0] }, given.documents[0].id)
+}
+
+// Each OR is weighed by itself, which is only sure to be best if no license is named twice.
+test "a work's requests ask for as little as any of its options would" (seed: u64) {
+  given = any_catalog(seed, each(0..10))
+  model = Model { given, edition: given.editions[0] }
+  for entry in given.documents {
+    names = words_of(entry.terms else "").filter(word => model.license(word) is not none)
+    if Set.of(names).size < names.size { continue }
+
+    root: Part = (entry.id, false)
+    options = model.options(root) else continue
+    alone = Corpus(Catalog {
+      ..given,
+      documents: [Entry { ..entry, translation_of: none, excerpts: [] }],
+      other_works: [],
+    })
+
+    expect smallest_pieces(decide(alone, model.edition, entry.id).requests).size
+      == options.map(option => option.sum(name => model.shortfall(name, root, false))).min()
   }
 }

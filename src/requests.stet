@@ -1,7 +1,6 @@
 // The permissions worth requesting: those that together would let a document in whole.
-import ./clearance { Changes, Clearance, Gap, known_terms }
+import ./clearance { Changes, Clearance, Gap }
 import ./contents { Version }
-import ./corpus { Corpus }
 import ./survey { Survey }
 import ./terms { Terms }
 
@@ -23,19 +22,21 @@ pub fn for_document(found: Survey) -> List<Request> {
 }
 
 fn asks(rules: Clearance, text: Version) -> List<Ask> {
-  terms = known_terms(rules.corpus, text.work) else return questions(rules.corpus, text.work)
-  changes = Changes { is_translated: text.is_translated }
-  gaps = Map.of(terms.names(), name => (name, rules.gap(rules.corpus.licenses[name], changes)))
-  licenses_to_extend(terms, gaps).map(name => Ask.exception(gaps[name]))
+  work = rules.corpus.works.get(text.work) else return [:listing]
+  terms = work.terms else return [:terms]
+  gaps = Map.of(terms.names(), name => (name, expected_gap(rules, text, name)))
+  unknown = gaps.keys().filter(name => not rules.corpus.licenses.has(name))
+  unknown.map(name => Ask.license_entry(name))
+    + licenses_to_extend(terms, gaps).map(name => Ask.exception(gaps[name]))
 }
 
-// What the curators have to find out about a work whose terms are unknown.
-fn questions(corpus: Corpus, id: Str) -> List<Ask> {
-  work = corpus.works.get(id) else return [:listing]
-  terms = work.terms else return [:terms]
-  Set.of(terms.names())
-    .filter(name => not corpus.licenses.has(name))
-    .map(name => Ask.license_entry(name))
+// A license that isn't in the table may turn out to suit, so no exception to it is asked for yet.
+fn expected_gap(rules: Clearance, text: Version, name: Str) -> Gap {
+  if rules.corpus.licenses.get(name) is some(license) {
+    rules.gap(license, Changes { is_translated: text.is_translated })
+  } else {
+    Gap { license: name, missing_permissions: [], unmet_obligations: [] }
+  }
 }
 
 // Returns licenses whose gaps, once closed, would meet the terms. None of them can be left out.

@@ -45,3 +45,9 @@ test "unknown terms get a question" {
   expect wanted(works).map(request => (request.work, request.ask))
     == [("a", :license_entry("X")), ("b", :terms), ("c", :listing)]
 }
+
+test "a license that isn't in the table doesn't hide another that falls short" {
+  entry = Request { work: "a", ask: :license_entry("X") }
+  expect wanted([work("a", "NC AND X")]) == [entry, exception("a", "NC", ["sell"])]
+  expect wanted([work("a", "NC OR X")]) == [entry]
+}
