@@ -45,3 +45,4 @@
   "NC OR Mystery" doesn't.
 - A license that isn't in the table is requested for each work that names it, though one row settles
   them all.
+- The text report shows each control character or direction mark as U+FFFD. The JSON keeps them.

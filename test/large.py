@@ -2,6 +2,7 @@
 """Runs the built program, $PROGRAM, on catalogs that are large, deep or tangled."""
 import json
 import os
+import re
 import subprocess
 
 LICENSES = [
@@ -32,8 +33,18 @@ def review(documents, other_works):
     with open("catalog.json", "w") as file:
         file.write(json.dumps(catalog))
     command = [os.environ["PROGRAM"], "catalog.json"]
-    subprocess.run(command, check=True, stdout=subprocess.DEVNULL)
-    return json.loads(subprocess.check_output(command + ["--json"]))
+    result = json.loads(subprocess.check_output(command + ["--json"]))
+    check_report(subprocess.check_output(command, text=True), result)
+    return result
+
+
+def check_report(report, result):
+    """The printed report has each removal and each source that the JSON has, however many."""
+    _, documents, attribution, _ = report.split("\n\n")
+    trimmed = [each for each in result["decisions"] if "admit_without" in each["verdict"]]
+    printed = re.findall(r'^    remove "(.*)" from (\w+)', documents, re.MULTILINE)
+    assert printed == [(passage, within) for each in trimmed for within, passage in removed(each)]
+    assert attribution.splitlines()[1:] == [f"  {source}" for source in result["attributions"]]
 
 
 def removed(decision):

@@ -1,0 +1,123 @@
+import ./corpus { Corpus }
+import ./generated { any_catalog }
+import ./review
+import ./samples { corpus_of, open, work }
+import ./survey { Problem }
+
+// Returns the items under a heading, each with the lines that are indented below it.
+fn items_under(report: Str, heading: Str) -> List<(Text, List<Text>)> {
+  lines = report.lines()
+  var items = List<(Text, List<Text>)>()
+  if lines.has("{heading}: none") { return items }
+  start = lines.find("{heading}:") else panic("the report has no {heading}")
+  for line in lines[start + 1..] {
+    item = line.strip_prefix("  ") else break
+    if item.strip_prefix("  ") is some(detail) {
+      items[items.size - 1].1.push(detail)
+    } else {
+      items.push((item, []))
+    }
+  }
+
+  items
+}
+
+fn split_at(line: Str, separator: Str) -> (Text, Text) {
+  (before, some(after)) = line.cut_text(separator) else panic("no '{separator}' in '{line}'")
+  (before, after)
+}
+
+fn read_version(text: Str) -> Version {
+  id = text.strip_suffix(" (in translation)") else return Version { work: text }
+  Version { work: id, is_translated: true }
+}
+
+fn read_reason(text: Str) -> Reason {
+  (id, description) = split_at(text, " ")
+  problem = Problem.all.first_where(each => each.description == description)
+  Reason { work: id, problem: problem else panic("'{description}' isn't a reason") }
+}
+
+fn expect_decision(heading: Str, details: [Text], decision: Decision) {
+  (document, verdict) = split_at(heading, ": ")
+  expect document == decision.document
+  match decision.verdict {
+    :admit => expect verdict == "admit"
+    :admit_without(removals) => expect verdict.starts_with("admit with {removals.size} passage")
+    :exclude(reason) => expect read_reason(split_at(verdict, "exclude, since ").1) == reason
+  }
+
+  var removed = List<(Text, Version, Reason)>(), used = List<(Version, List<Text>)>()
+  for line in details {
+    if line.strip_prefix("remove \"") is some(removal) {
+      (passage, rest) = split_at(removal, "\" from ")
+      (within, reason) = split_at(rest, ", since ")
+      removed.push((passage, read_version(within), read_reason(reason)))
+    } else {
+      (text, licenses) = split_at(split_at(line, "use ").1, " under ")
+      used.push((read_version(text), licenses.split_text(" AND ").map(name => "{name}")))
+    }
+  }
+
+  expect removed
+    == decision.verdict.removals().map(each => (each.passage, each.within, each.reason))
+  expect used == decision.retained.map(kept => (kept.text, kept.licenses))
+}
+
+fn expect_petition(heading: Str, details: [Text], petition: Petition) {
+  (subject, wish) = split_at(heading, ": ")
+  id = petition.request.work
+  expect subject == if petition.source is some(source) { "{id} ({source})" } else { id }
+  expect details == ["for {petition.documents.join(", ")}"]
+
+  words: List<Text> = wish.replace(",", "").words().map(word => "{word}")
+  match petition.request.ask {
+    :listing => expect wish == "find this work, and add it to the catalog"
+    :terms => expect wish == "find out its terms"
+    :license_entry(name) => expect words[..2] == ["add", name]
+    :exception(gap) => {
+      expect words_after(words, "permit") == gap.missing_permissions
+      expect words_after(words, "waive") == gap.unmet_obligations
+      expect wish.ends_with(" exception to {gap.license}")
+    }
+  }
+}
+
+fn words_after(words: [Text], verb: Str) -> List<Text> {
+  at = words.find(verb) else return []
+  words[at + 1..].split_where(word => word is "and" | "as")[0]
+}
+
+test "all that was decided can be read back from the report, and nothing else" (seed: u64) {
+  corpus = Corpus(any_catalog(seed, each(0..3)))
+  reviewed = review.of_edition(corpus, corpus.editions[0])
+  report = as_text(reviewed)
+
+  documents = items_under(report, "Documents")
+  expect documents.size == reviewed.decisions.size
+  for at, (heading, details) in documents {
+    expect_decision(heading, details, reviewed.decisions[at])
+  }
+
+  expect items_under(report, "Attribution")
+    == reviewed.attributions.map(source => (source, List<Text>()))
+
+  petitions = items_under(report, "Worth requesting")
+  expect petitions.size == reviewed.requests.size
+  for at, (heading, details) in petitions {
+    expect_petition(heading, details, reviewed.requests[at])
+  }
+}
+
+test "an edition with no documents says so in each section" {
+  expect as_text(review.of_edition(corpus_of([]), open))
+    == "Edition: open\n\nDocuments: none\n\nAttribution: none\n\nWorth requesting: none\n"
+}
+
+test "a line break in a passage's name can't hide its removal" {
+  report = as_text(review.of_edition(corpus_of([work("a", "BY", ["x\n\ny"])]), open))
+  expect items_under(report, "Documents")[0].1 == [
+    "remove \"from x\u{fffd}\u{fffd}y\" from a, since x\u{fffd}\u{fffd}y has unknown terms",
+    "use a under BY",
+  ]
+}
