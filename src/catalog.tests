@@ -1,4 +1,5 @@
 import json
+import ./generated { any_catalog }
 
 const smallest = """
   \{"licenses": [\{"name": "L", "permits": ["share"], "needs_attribution": true}],
@@ -9,8 +10,23 @@ const smallest = """
 
 expect read(smallest).documents == [Entry { id: "a", source: "Ann" }]
 
+test "a catalog is read back just as it was written" (seed: u64) {
+  given = any_catalog(seed, 0)
+  expect read(json.encode(given)) == given
+}
+
 test "a misspelled field is refused" {
   expect read(smallest.replace(`"Ann"`, `"Ann", "excerpt": []`)) fails json.Error { .. }
+}
+
+test "excerpts can't be lost to a second list, a null or a stray field" {
+  excerpts = each(
+    `"excerpts": [{"passage": "p", "from": "b"}], "excerpts": []`,
+    `"excerpts": null`,
+    `"excerpts": [{"passage": "p", "from": "b", "excerpts": []}]`,
+  )
+
+  expect read(smallest.replace(`"Ann"`, `"Ann", ` + excerpts)) fails json.Error { .. }
 }
 
 test "what protects a text's owner has no default" {

@@ -26,6 +26,42 @@ test "deep nesting is refused, and a long list isn't" {
   expect parse("A OR ".repeat(10_000) + "B").choose(["B"]) == ["B"]
 }
 
+test "parentheses may nest 99 deep, but not 100" {
+  expect parse("(".repeat(99) + "A" + ")".repeat(99)) == :license("A")
+  expect parse("(".repeat(100) + "A" + ")".repeat(100)) fails scan.ParseError { .. }
+}
+
+// Whether names and operators take turns, and the parentheses match.
+fn is_well_formed(words: [Str]) -> Bool {
+  var depth = 0, wants_name = true
+  for word in words {
+    if wants_name != (word is "A" | "B" | "(") { return false }
+    if word == "(" { depth += 1 }
+    if word == ")" { depth -= 1 }
+    if depth < 0 { return false }
+    wants_name = word is "AND" | "OR" | "("
+  }
+
+  depth == 0 and not wants_name
+}
+
+const vocabulary: [Str; 6] = ["A", "B", "AND", "OR", "(", ")"]
+
+test "short terms are read just if they're well formed, and no name is lost" {
+  size = each(0..=7)
+  for number in 0..vocabulary.size.pow(size) {
+    words =
+      List.filled_by(size, at => vocabulary[number / vocabulary.size.pow(at) % vocabulary.size])
+    terms = parse(words.join(" ")) catch _ {
+      expect not is_well_formed(words)
+      continue
+    }
+
+    expect is_well_formed(words)
+    expect terms.names().join(" ") == words.filter(word => word is "A" | "B").join(" ")
+  }
+}
+
 test "no text makes the parser panic" (text: Text) {
   _ = parse(text) catch _ { return }
 }
