@@ -12,6 +12,7 @@ pub type Corpus {
   pub readonly documents: List<Text>,
   pub readonly works: Map<Text, Work>,
 }
+  claim every name, license in @licenses { license.name == name }
 
 // A work may refer to one that isn't listed, whose terms are then unknown.
 pub data Work { source: Text, terms: Terms?, translation_of: Text?, excerpts: List<Excerpt> }
@@ -40,17 +41,46 @@ Invalid is Shown {
   }
 }
 
+// The corpus has all that the catalog says, and nothing more.
+pub spec fn Corpus.is_read_from(self, given: Catalog) -> Bool {
+  has_licenses(@licenses, given.licenses)
+    and has_works(@works, given.documents + given.other_works)
+    and @to_translate == given.to_translate
+    and @to_cut == given.to_cut
+    and @editions == given.editions
+    and @documents == given.documents.map(entry => entry.id)
+}
+
+pub spec fn has_licenses(licenses: Map<Text, License>, listed: [License]) -> Bool {
+  (every license in listed { licenses.get(license.name) == license })
+    and every name, license in licenses { license.name == name and listed.has(license) }
+}
+
+pub spec fn has_works(works: Map<Text, Work>, entries: [Entry]) -> Bool {
+  (every entry in entries {
+    works.get(entry.id) is some(work) and work.is_read_from(entry)
+  })
+    and every id, _ in works {
+      any entry in entries { entry.id == id }
+    }
+}
+
+pub spec fn Work.is_read_from(self, entry: Entry) -> Bool {
+  @translation_of == entry.translation_of
+    and @excerpts == entry.excerpts
+    and (standard_spelling(entry.source) returns _ and @source == standard_spelling(entry.source))
+    and if entry.terms is some(text) and not text.is_blank() {
+      terms.parse(text) returns stated and @terms == stated
+    } else {
+      @terms is none
+    }
+}
+
 pub fn Corpus.new(given: Catalog) -> Corpus fails Invalid {
-  var licenses = Map<Text, License>(), works = Map<Text, Work>()
-  for license in given.licenses {
-    if not terms.is_license_name(license.name) { fail :bad_license_name(license.name) }
-    if licenses.put(license.name, license) is not none { fail :repeated_license(license.name) }
-  }
+  claim if succeeds { result.is_read_from(given) }
 
-  for entry in given.documents + given.other_works {
-    if works.put(entry.id, read_work(entry)) is not none { fail :repeated_work(entry.id) }
-  }
-
+  licenses = index_licenses(given.licenses)
+  works = index_works(given.documents + given.other_works)
   if first_repeat(given.editions.map(edition => edition.name)) is some(name) {
     fail :repeated_edition(name)
   }
@@ -67,7 +97,36 @@ pub fn Corpus.new(given: Catalog) -> Corpus fails Invalid {
   }
 }
 
+fn index_licenses(listed: [License]) -> Map<Text, License> fails Invalid {
+  claim if succeeds { has_licenses(result, listed) }
+
+  var licenses = Map<Text, License>()
+  for at, license in listed {
+    invariant has_licenses(licenses, listed[..at])
+
+    if not terms.is_license_name(license.name) { fail :bad_license_name(license.name) }
+    if licenses.put(license.name, license) is not none { fail :repeated_license(license.name) }
+  }
+
+  licenses
+}
+
+fn index_works(entries: [Entry]) -> Map<Text, Work> fails Invalid {
+  claim if succeeds { has_works(result, entries) }
+
+  var works = Map<Text, Work>()
+  for at, entry in entries {
+    invariant has_works(works, entries[..at])
+
+    if works.put(entry.id, read_work(entry)) is not none { fail :repeated_work(entry.id) }
+  }
+
+  works
+}
+
 fn read_work(entry: Entry) -> Work fails Invalid {
+  claim if succeeds { result.is_read_from(entry) }
+
   if first_repeat(entry.excerpts.map(excerpt => excerpt.passage)) is some(passage) {
     fail :repeated_passage(entry.id, passage)
   }
