@@ -1,10 +1,11 @@
 // The harm that a decision must never do, worded from a reader's side and not from the rules'.
 import ./admission { Removal, decide, names }
-import ./catalog { Edition }
+import ./catalog { Catalog, Edition, Entry, License }
 import ./clearance { Clearance, has_known_terms }
 import ./contents { Version, translates }
 import ./corpus { Corpus }
 import ./survey { Retained, is_lawful, keeps }
+import ./terms
 
 // A reader who starts at the document can get to each of these texts from the one before it,
 // because it's the original or a passage that the curators weren't told to remove.
@@ -90,4 +91,121 @@ proof fn what_is_left_is_retained(
   if route.size > 0 {
     what_is_left_is_retained(rules, document, retained, removals, route[..route.size - 1])
   }
+}
+
+// Whether the entry says that `outer` holds `inner`, as its original or in a passage that stays.
+spec fn leaves_in(entry: Entry, removals: [Removal], outer: Version, inner: Version) -> Bool {
+  entry.id == outer.work
+    and (inner.is_translated and entry.translation_of is some(id) and id == inner.work
+      or inner.is_translated == outer.is_translated and any excerpt in entry.excerpts {
+        excerpt.from == inner.work and not names(removals, outer, excerpt.passage)
+      })
+}
+
+// The same as `is_left_in`, but it follows what the curators wrote.
+spec fn is_listed_route(
+  given: Catalog,
+  document: Str,
+  removals: [Removal],
+  route: [Version],
+) -> Bool {
+  every at, text in route {
+    if at == 0 {
+      text == Version { work: document }
+    } else {
+      any entry in given.documents + given.other_works {
+        leaves_in(entry, removals, route[at - 1], text)
+      }
+    }
+  }
+}
+
+spec fn row_allows(given: Catalog, edition: Edition, row: License, kept: Retained) -> Bool {
+  (every use in edition.uses { row.permits.has(use) })
+    and (every obligation in row.obligations { edition.accepts.has(obligation) })
+    and (not kept.text.is_translated or every use in given.to_translate { row.permits.has(use) })
+    and (not kept.is_cut or every use in given.to_cut { row.permits.has(use) })
+}
+
+// The text has an entry whose terms are known, and are met by rows that allow what's done to it.
+spec fn catalog_allows(given: Catalog, edition: Edition, kept: Retained) -> Bool {
+  opaque
+
+  (any entry in given.documents + given.other_works {
+    entry.id == kept.text.work
+      and entry.terms is some(written)
+      and terms.parse(written) returns stated
+      and stated.is_met_by(kept.licenses)
+      and every name: Text {
+        if stated.mentions(name) {
+          any row in given.licenses { row.name == name }
+        }
+      }
+  })
+    and every name in kept.licenses {
+      any row in given.licenses { row.name == name and row_allows(given, edition, row, kept) }
+    }
+}
+
+// No excerpt or original that the curators listed is published unjudged, or against their table.
+pub proof fn the_catalog_is_obeyed(
+  given: Catalog,
+  edition: Edition,
+  document: Text,
+  route: [Version],
+) {
+  claim if Corpus(given) returns corpus {
+    if decide(corpus, edition, document) returns decision {
+      if decision.verdict is not :exclude(_)
+          and is_listed_route(given, document, decision.verdict.removals(), route) {
+        every text in route {
+          any kept in decision.retained {
+            kept.text == text and catalog_allows(given, edition, kept)
+          }
+        }
+      }
+    }
+  }
+
+  if Corpus(given) returns corpus {
+    if decide(corpus, edition, document) returns decision {
+      rules = Clearance { corpus, edition }
+      removals = decision.verdict.removals()
+      if decision.verdict is not :exclude(_) and is_listed_route(given, document, removals, route) {
+        listed_route_is_left_in(given, corpus, document, removals, route)
+        what_is_left_is_retained(rules, document, decision.retained, removals, route)
+        prove every kept in decision.retained { catalog_allows(given, edition, kept) } by {
+          cleared_is_allowed(given, rules, kept)
+        }
+
+        prove every text in route {
+          any kept in decision.retained {
+            kept.text == text and catalog_allows(given, edition, kept)
+          }
+        }
+      }
+    }
+  }
+}
+
+proof fn listed_route_is_left_in(
+  given: Catalog,
+  corpus: Corpus,
+  document: Str,
+  removals: [Removal],
+  route: [Version],
+) {
+  require corpus.is_read_from(given), is_listed_route(given, document, removals, route)
+  claim is_left_in(corpus, document, removals, route)
+}
+
+proof fn cleared_is_allowed(given: Catalog, rules: Clearance, kept: Retained) {
+  require rules.corpus.is_read_from(given)
+  require rules.clears(
+    kept.text.work,
+    clearance.Changes { is_translated: kept.text.is_translated, is_cut: kept.is_cut },
+    kept.licenses,
+  )
+
+  claim catalog_allows(given, rules.edition, kept)
 }
