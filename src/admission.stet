@@ -5,7 +5,7 @@ import ./clearance { Clearance }
 import ./contents { Version, holds, is_rooted }
 import ./corpus { Corpus }
 import ./requests { Request }
-import ./survey { Reason, Retained, Survey, is_lawful, keeps, licenses_for }
+import ./survey { Reason, Retained, Survey, has_first_choice, is_lawful, keeps, licenses_for }
 
 pub type Verdict = admit | admit_without(List<Removal>) | exclude(Reason)
 
@@ -48,6 +48,7 @@ pub fn decide(corpus: Corpus, edition: Edition, document: Str) -> Decision {
   }
 
   claim is_lawful(rules, result.retained)
+  claim every kept in result.retained { has_first_choice(rules, kept) }
 
   // Every passage of a retained text is either retained too or named for removal, and never both.
   claim every kept in result.retained {
@@ -114,6 +115,7 @@ fn retained_texts(found: Survey) -> List<Retained> {
   proved require not found.barred.has(found.root)
   claim keeps(result, found.root)
   claim is_lawful(found.rules, result)
+  claim every kept in result { has_first_choice(found.rules, kept) }
   claim is_rooted(found.rules.corpus, found.root, result.map(kept => kept.text))
   claim every kept in result { not found.barred.has(kept.text) }
   claim every kept in result {
@@ -139,6 +141,7 @@ fn retained_texts(found: Survey) -> List<Retained> {
 fn retain(found: Survey, text: Version) -> Retained {
   proved require found.texts.has(text) and not found.barred.has(text)
   claim result.text == text and result.is_cut == found.tainted.has(text)
+  claim has_first_choice(found.rules, result)
   claim found.rules.clears(
     text.work,
     clearance.Changes { is_translated: text.is_translated, is_cut: result.is_cut },

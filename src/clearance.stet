@@ -1,7 +1,7 @@
 // Whether one work's own terms suit an edition, leaving aside the works that it contains.
 import ./catalog { Edition, License }
 import ./corpus { Corpus }
-import ./terms { Terms, more_is_enough }
+import ./terms { Terms, more_is_enough, only_named_matter }
 
 pub data Clearance { corpus: read Corpus, edition: read Edition }
 
@@ -39,6 +39,22 @@ pub spec fn Clearance.clears(self, id: Str, changes: Changes, licenses: [Text]) 
         and @corpus.licenses.get(name) is some(license)
         and @suits(license, changes)
     }
+}
+
+// The names of all the licenses in the table that suit the edition.
+pub spec fn Clearance.suitable(self, changes: Changes) -> [Text] {
+  @corpus.licenses.keys().filter(name => {
+    @corpus.licenses.get(name) is some(license) and @suits(license, changes)
+  })
+}
+
+// These are exactly the licenses that come of taking the first suitable alternative of each OR.
+pub spec fn Clearance.is_first_choice(self, id: Str, changes: Changes, licenses: [Text]) -> Bool {
+  opaque
+
+  @corpus.works.get(id) is some(work) and work.terms is some(terms) and every name: Text {
+    licenses.has(name) == terms.prefers(@suitable(changes), name)
+  }
 }
 
 pub fn known_terms(corpus: Corpus, id: Str) -> read Terms? {
@@ -83,6 +99,7 @@ fn without(words: [Text], others: [Text]) -> List<Text> {
 // Returns the licenses under which the edition can publish a work, or none if there aren't any.
 pub fn Clearance.licenses_for(self, id: Str, changes: Changes) -> List<Text>? {
   claim if result is some(licenses) { @clears(id, changes, licenses) }
+  claim if result is some(licenses) { @is_first_choice(id, changes, licenses) }
   claim if result is none {
     every licenses: List<Text> { not @clears(id, changes, licenses) }
   }
@@ -95,5 +112,6 @@ pub fn Clearance.licenses_for(self, id: Str, changes: Changes) -> List<Text>? {
     more_is_enough(terms, licenses, usable)
   }
 
+  proof only_named_matter(terms, usable, @suitable(changes))
   terms.choose(usable)
 }

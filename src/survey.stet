@@ -7,6 +7,11 @@ import ./contents { Link, Version, all_lead_to, holds, stays_clear, stays_within
 // is removed from it, at any depth.
 pub data Retained { text: Version, is_cut: Bool, licenses: List<Text> }
 
+pub spec fn has_first_choice(rules: Clearance, kept: Retained) -> Bool {
+  changes = Changes { is_translated: kept.text.is_translated, is_cut: kept.is_cut }
+  rules.is_first_choice(kept.text.work, changes, kept.licenses)
+}
+
 // Whether an edition may publish these texts together. Each is cleared for what's done to it, comes
 // with any original that it translates, and unless it's cut, comes with the whole of all its parts.
 pub spec fn is_lawful(rules: Clearance, plan: [Retained]) -> Bool {

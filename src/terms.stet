@@ -77,6 +77,19 @@ pub spec fn Terms.is_met_by(self, licenses: [Text]) -> Bool {
   }
 }
 
+// Whether this license is called for when each OR takes its first alternative that can be met.
+pub spec fn Terms.prefers(self, usable: [Text], name: Str) -> Bool {
+  match self {
+    :license(own) => own == name
+    :all_of(parts) => any part in parts { part.prefers(usable, name) }
+    :one_of(parts) => any at, part in parts {
+      part.is_met_by(usable)
+        and part.prefers(usable, name)
+        and every earlier in 0..at { not parts[earlier].is_met_by(usable) }
+    }
+  }
+}
+
 // Returns some of the usable licenses that together meet the terms, or none if they can't be met.
 // Among alternatives, it takes the first that works.
 pub fn Terms.choose(self, usable: [Text]) -> List<Text>? {
@@ -85,12 +98,19 @@ pub fn Terms.choose(self, usable: [Text]) -> List<Text>? {
     @is_met_by(chosen) and every name in chosen { usable.has(name) and @mentions(name) }
   }
 
+  claim if result is some(chosen) {
+    every name: Text { chosen.has(name) == @prefers(usable, name) }
+  }
+
   match self {
     :license(name) => if usable.has(name) { [name] } else { none }
     :all_of(parts) => {
       var chosen = List<Text>()
       for at, part in parts {
         invariant every done in parts[..at] { done.is_met_by(chosen) and done.is_met_by(usable) }
+        invariant every name: Text {
+          chosen.has(name) == any done in parts[..at] { done.prefers(usable, name) }
+        }
 
         more = try part.choose(usable)
         both = union(chosen, more)
@@ -129,6 +149,31 @@ pub proof fn more_is_enough(terms: Terms, fewer: [Text], more: [Text]) {
         if part.is_met_by(fewer) { part.is_met_by(more) }
       } by {
         more_is_enough(part, fewer, more)
+      }
+    }
+  }
+}
+
+// Licenses that the terms don't name make no difference to them.
+pub proof fn only_named_matter(terms: Terms, some_usable: [Text], other_usable: [Text]) {
+  require every name: Text {
+    if terms.mentions(name) { some_usable.has(name) == other_usable.has(name) }
+  }
+
+  claim terms.is_met_by(some_usable) == terms.is_met_by(other_usable)
+  claim every name: Text {
+    terms.prefers(some_usable, name) == terms.prefers(other_usable, name)
+  }
+
+  match terms {
+    :license(_) => {}
+    :all_of(parts) | :one_of(parts) => {
+      prove every part in parts {
+        part.is_met_by(some_usable) == part.is_met_by(other_usable) and every name: Text {
+          part.prefers(some_usable, name) == part.prefers(other_usable, name)
+        }
+      } by {
+        only_named_matter(part, some_usable, other_usable)
       }
     }
   }
