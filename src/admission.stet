@@ -7,6 +7,8 @@ import ./corpus { Corpus }
 import ./requests { Request }
 import ./survey { Reason, Retained, Survey, has_first_choice, is_lawful, keeps, licenses_for }
 
+part proofs/admission
+
 pub type Verdict = admit | admit_without(List<Removal>) | exclude(Reason)
 
 // A passage to remove from the text `within`, wherever the document holds that text.
@@ -32,6 +34,28 @@ pub spec fn names(removals: [Removal], within: Version, passage: Str) -> Bool {
 pub spec fn is_passage(corpus: Corpus, removal: Removal) -> Bool {
   any excerpt in contents.excerpts(corpus, removal.within) {
     excerpt.passage == removal.passage and removal.within.quoted_in(excerpt) == removal.quoted
+  }
+}
+
+// A passage is removed from this text, or from one that it holds at any depth.
+pub spec fn is_abridged(corpus: Corpus, removals: [Removal], text: Version) -> Bool {
+  any depth: Size { loses_a_passage(corpus, removals, text, depth) }
+}
+
+pub spec fn loses_a_passage(
+  corpus: Corpus,
+  removals: [Removal],
+  text: Version,
+  depth: Int,
+) -> Bool {
+  decreases depth
+
+  if depth <= 0 {
+    return any removal in removals { removal.within == text }
+  }
+
+  any inner: Version {
+    holds(corpus, text, inner) and loses_a_passage(corpus, removals, inner, depth - 1)
   }
 }
 
@@ -65,6 +89,11 @@ pub fn decide(corpus: Corpus, edition: Edition, document: Str) -> Decision {
   }
 
   claim if result.verdict is :admit_without(removals) { removals.size > 0 }
+
+  // Cutting can change a text's licenses, and so who is credited.
+  claim every kept in result.retained {
+    kept.is_cut == is_abridged(corpus, result.verdict.removals(), kept.text)
+  }
 
   // Nothing counts as retained if it's only found inside a passage that's removed.
   claim is_rooted(corpus, root, result.retained.map(kept => kept.text))
@@ -102,6 +131,7 @@ pub fn decide(corpus: Corpus, edition: Edition, document: Str) -> Decision {
     }
   }
 
+  proof cut_means_removed(found, retained, removals)
   Decision {
     document,
     verdict: if removals.is_empty() { :admit } else { :admit_without(removals) },
@@ -118,6 +148,7 @@ fn retained_texts(found: Survey) -> List<Retained> {
   claim every kept in result { has_first_choice(found.rules, kept) }
   claim is_rooted(found.rules.corpus, found.root, result.map(kept => kept.text))
   claim every kept in result { not found.barred.has(kept.text) }
+  claim every kept in result { kept.is_cut == found.tainted.has(kept.text) }
   claim every kept in result {
     every inner: Version {
       if holds(found.rules.corpus, kept.text, inner) {

@@ -64,6 +64,12 @@ pub type Survey {
     @barred.has(text) or not cannot_be_cleared(@rules, text, @tainted.has(text))
   }
 
+  // Nothing is tainted without cause.
+  claim every at, outer in @tainted.keys() {
+    @barred.has(outer)
+      or any earlier in 0..at { holds(@rules.corpus, outer, @tainted.keys()[earlier]) }
+  }
+
   // No lawful plan keeps a barred text, or keeps a tainted one whole.
   claim every plan: List<Retained> {
     if is_lawful(@rules, plan) {

@@ -1,0 +1,111 @@
+// Why a text counts as cut just if a passage is removed from it, or from something inside it.
+part of admission
+
+// Each retained text's parts are retained too, unless it has a passage removed.
+spec fn accounts_for_parts(corpus: Corpus, retained: [Retained], removals: [Removal]) -> Bool {
+  every kept in retained {
+    every inner: Version {
+      if holds(corpus, kept.text, inner) {
+        keeps(retained, inner) or loses_a_passage(corpus, removals, kept.text, 0)
+      }
+    }
+  }
+}
+
+proof fn cut_means_removed(found: Survey, retained: [Retained], removals: [Removal]) {
+  spec corpus = found.rules.corpus
+
+  require is_lawful(found.rules, retained)
+  require every kept in retained {
+    not found.barred.has(kept.text) and kept.is_cut == found.tainted.has(kept.text)
+  }
+
+  require every kept in retained {
+    every excerpt in contents.excerpts(corpus, kept.text) {
+      keeps(retained, kept.text.quoted_in(excerpt)) or names(removals, kept.text, excerpt.passage)
+    }
+  }
+
+  require every removal in removals {
+    is_passage(corpus, removal) and not keeps(retained, removal.quoted)
+  }
+
+  claim every kept in retained { kept.is_cut == is_abridged(corpus, removals, kept.text) }
+
+  prove accounts_for_parts(corpus, retained, removals)
+  prove every at, text in found.tainted.keys() {
+    if keeps(retained, text) { is_abridged(corpus, removals, text) }
+  } by {
+    tainted_loses_a_passage(found, retained, removals, at)
+  }
+
+  prove every kept in retained {
+    if not kept.is_cut {
+      every depth: Size { not loses_a_passage(corpus, removals, kept.text, depth) }
+    }
+  } by {
+    prove every depth: Size { not loses_a_passage(corpus, removals, kept.text, depth) } by {
+      whole_loses_nothing(found.rules, retained, removals, kept.text, depth)
+    }
+  }
+}
+
+// A retained text is tainted by an earlier one, which is either removed from it or retained too.
+proof fn tainted_loses_a_passage(
+  found: Survey,
+  retained: [Retained],
+  removals: [Removal],
+  at: Int,
+) {
+  spec corpus = found.rules.corpus
+  spec tainted = found.tainted.keys()
+
+  require 0 <= at < tainted.size, keeps(retained, tainted[at])
+  require accounts_for_parts(corpus, retained, removals)
+  require every kept in retained { not found.barred.has(kept.text) }
+
+  claim any depth in 0..=at { loses_a_passage(corpus, removals, tainted[at], depth) }
+
+  decreases at
+
+  prove every earlier in 0..at {
+    if holds(corpus, tainted[at], tainted[earlier]) and keeps(retained, tainted[earlier]) {
+      any depth in 0..=at { loses_a_passage(corpus, removals, tainted[at], depth) }
+    }
+  } by {
+    tainted_loses_a_passage(found, retained, removals, earlier)
+    prove every depth in 0..=earlier {
+      if loses_a_passage(corpus, removals, tainted[earlier], depth) {
+        loses_a_passage(corpus, removals, tainted[at], depth + 1)
+      }
+    }
+  }
+}
+
+proof fn whole_loses_nothing(
+  rules: Clearance,
+  retained: [Retained],
+  removals: [Removal],
+  text: Version,
+  depth: Size,
+) {
+  require is_lawful(rules, retained), survey.keeps_whole(retained, text)
+  require every removal in removals {
+    is_passage(rules.corpus, removal) and not keeps(retained, removal.quoted)
+  }
+
+  claim not loses_a_passage(rules.corpus, removals, text, depth)
+  decreases depth
+
+  prove every removal in removals { holds(rules.corpus, removal.within, removal.quoted) }
+
+  if depth > 0 {
+    prove every inner: Version {
+      if holds(rules.corpus, text, inner) {
+        not loses_a_passage(rules.corpus, removals, inner, depth - 1)
+      }
+    } by {
+      whole_loses_nothing(rules, retained, removals, inner, depth - 1)
+    }
+  }
+}
