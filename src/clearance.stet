@@ -66,7 +66,23 @@ pub fn known_terms(corpus: Corpus, id: Str) -> read Terms? {
   if terms.names().all(name => corpus.licenses.has(name)) { terms } else { none }
 }
 
+pub spec fn Clearance.needs(self, use: Str, changes: Changes) -> Bool {
+  @edition.uses.has(use)
+    or changes.is_translated and @corpus.to_translate.has(use)
+    or changes.is_cut and @corpus.to_cut.has(use)
+}
+
+// The gap lists all that the license lacks, and nothing else.
+pub spec fn Clearance.is_gap(self, gap: Gap, license: License, changes: Changes) -> Bool {
+  gap.license == license.name and every word: Text {
+    gap.missing_permissions.has(word) == (@needs(word, changes) and not license.permits.has(word))
+      and gap.unmet_obligations.has(word)
+        == (license.obligations.has(word) and not @edition.accepts.has(word))
+  }
+}
+
 pub fn Clearance.gap(self, license: License, changes: Changes) -> Gap {
+  claim @is_gap(result, license, changes)
   claim (result.missing_permissions.is_empty() and result.unmet_obligations.is_empty())
     == @suits(license, changes)
 

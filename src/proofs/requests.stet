@@ -1,0 +1,110 @@
+// Why requests are enough, and why none is needless.
+part of requests
+
+spec fn is_expected_gap(rules: Clearance, text: Version, name: Str, gap: Gap) -> Bool {
+  gap.license == name
+    and if rules.corpus.licenses.get(name) is some(license) {
+      rules.is_gap(gap, license, Changes { is_translated: text.is_translated })
+    } else {
+      is_closed(gap)
+    }
+}
+
+spec fn is_closed(gap: Gap) -> Bool {
+  gap.missing_permissions.is_empty() and gap.unmet_obligations.is_empty()
+}
+
+// What `asks` has worked out by the time that it returns.
+spec fn is_worked_out(
+  rules: Clearance,
+  text: Version,
+  terms: Terms,
+  gaps: Map<Text, Gap>,
+  usable: [Text],
+  extended: [Text],
+  wanted: [Ask],
+) -> Bool {
+  rules.corpus.works.get(text.work) is some(work)
+    and work.terms is some(stated)
+    and stated == terms
+    and (every name: Text { gaps.has(name) == terms.mentions(name) })
+    and (every name, gap in gaps { is_expected_gap(rules, text, name, gap) })
+    and (every name: Text {
+      usable.has(name) == (gaps.get(name) is some(gap) and is_closed(gap))
+    })
+    and (every name in extended {
+      not usable.has(name) and gaps.get(name) is some(gap) and wanted.has(:exception(gap))
+    })
+    and (every name, _ in gaps {
+      rules.corpus.licenses.has(name) or wanted.has(:license_entry(name))
+    })
+    and every ask in wanted {
+      match ask {
+        :license_entry(name) => gaps.has(name) and not rules.corpus.licenses.has(name)
+        :exception(gap) => extended.has(gap.license) and gaps.get(gap.license) == gap
+        :listing | :terms => false
+      }
+    }
+}
+
+proof fn asks_are_enough(
+  rules: Clearance,
+  text: Version,
+  terms: Terms,
+  gaps: Map<Text, Gap>,
+  usable: [Text],
+  extended: [Text],
+  wanted: [Ask],
+) {
+  require is_worked_out(rules, text, terms, gaps, usable, extended, wanted)
+  require terms.is_met_by(usable + extended)
+  claim would_clear(rules, text, wanted)
+
+  prove every name in usable {
+    terms.mentions(name) and would_suit(rules, text, wanted, name)
+  }
+
+  prove every name in extended {
+    terms.mentions(name) and would_suit(rules, text, wanted, name)
+  }
+
+  licenses = gaps.keys().filter(name => usable.has(name) or extended.has(name))
+  more_is_enough(terms, usable + extended, licenses)
+  prove every name in licenses {
+    terms.mentions(name) and would_suit(rules, text, wanted, name)
+  }
+}
+
+proof fn asks_are_needed(
+  rules: Clearance,
+  text: Version,
+  terms: Terms,
+  gaps: Map<Text, Gap>,
+  usable: [Text],
+  extended: [Text],
+  wanted: [Ask],
+) {
+  require is_worked_out(rules, text, terms, gaps, usable, extended, wanted)
+  require every name in extended { is_essential(terms, usable + extended, name) }
+  claim needs_all(rules, text, wanted)
+
+  prove every ask in wanted { not covers([], ask) }
+  prove every granted: List<Ask> {
+    if would_clear(rules, text, granted) and every ask in granted { covers(wanted, ask) } {
+      every ask in wanted { covers(granted, ask) }
+    }
+  } by {
+    prove every name, gap in gaps {
+      if would_suit(rules, text, granted, name) {
+        covers(granted, :exception(gap)) and (usable + extended).has(name)
+      }
+    } by {
+      prove covers(granted, :exception(gap))
+      prove covers(wanted, :exception(gap))
+      prove if gap.missing_permissions.first() is some(word) { permits(wanted, name, word) }
+      prove if gap.unmet_obligations.first() is some(word) { waives(wanted, name, word) }
+    }
+
+    prove every name in extended { would_suit(rules, text, granted, name) }
+  }
+}
