@@ -2,9 +2,9 @@
 import ./attribution { has_no_repeats, owes_credit }
 import ./catalog { Edition }
 import ./clearance { Clearance }
-import ./contents { Version, holds, is_rooted }
+import ./contents { Version, holds, is_all_in, is_rooted }
 import ./corpus { Corpus }
-import ./requests { Request }
+import ./requests { Request, are_just_enough }
 import ./survey { Reason, Retained, Survey, has_first_choice, is_lawful, keeps, licenses_for }
 
 part proofs/admission
@@ -112,7 +112,13 @@ pub fn decide(corpus: Corpus, edition: Edition, document: Str) -> Decision {
     }
   }
 
+  claim result.requests.is_empty() == (result.verdict is :admit)
+  claim any texts: List<Version> {
+    is_all_in(corpus, root, texts) and are_just_enough(rules, texts, result.requests)
+  }
+
   found = Survey(Clearance { corpus, edition }, document)
+  prove is_all_in(corpus, root, found.texts)
   if found.barred.has(found.root) {
     return Decision {
       document,
@@ -132,6 +138,11 @@ pub fn decide(corpus: Corpus, edition: Edition, document: Str) -> Decision {
   }
 
   proof cut_means_removed(found, retained, removals)
+  prove if removals.is_empty() { found.unfit.is_empty() } by { whole_means_fit(found, retained) }
+  prove if removals.size > 0 {
+    found.tainted.has(removals[0].quoted) and not found.unfit.is_empty()
+  }
+
   Decision {
     document,
     verdict: if removals.is_empty() { :admit } else { :admit_without(removals) },

@@ -1,7 +1,7 @@
 // The permissions worth requesting: those that together would let a document in whole.
 import ./clearance { Changes, Clearance, Gap }
 import ./contents { Version }
-import ./survey { Survey }
+import ./survey { Survey, cannot_be_cleared }
 import ./terms { Terms, more_is_enough }
 
 part proofs/requests
@@ -29,6 +29,8 @@ pub spec fn waives(granted: [Ask], license: Str, obligation: Str) -> Bool {
 // Whether the text could be published whole if its owner granted these. Whatever they ask to find
 // out is taken to allow everything.
 pub spec fn would_clear(rules: Clearance, text: Version, granted: [Ask]) -> Bool {
+  opaque
+
   work = rules.corpus.works.get(text.work) else return granted.has(:listing)
   terms = work.terms else return granted.has(:terms)
   (every name: Text {
@@ -64,6 +66,8 @@ pub spec fn covers(granted: [Ask], ask: Ask) -> Bool {
 
 // Each ask is for something, and if any part of one is refused, the rest won't clear the text.
 pub spec fn needs_all(rules: Clearance, text: Version, wanted: [Ask]) -> Bool {
+  opaque
+
   (every ask in wanted { not covers([], ask) }) and every granted: List<Ask> {
     if would_clear(rules, text, granted) and every ask in granted { covers(wanted, ask) } {
       every ask in wanted { covers(granted, ask) }
@@ -71,13 +75,54 @@ pub spec fn needs_all(rules: Clearance, text: Version, wanted: [Ask]) -> Bool {
   }
 }
 
+pub spec fn asks_about(requests: [Request], work: Str) -> [Ask] {
+  requests.filter(request => request.work == work).map(request => request.ask)
+}
+
+// Granting the requests would clear each of these texts, and refusing any part of one wouldn't.
+pub spec fn are_just_enough(rules: Clearance, texts: [Version], requests: [Request]) -> Bool {
+  opaque
+
+  (every text in texts { would_clear(rules, text, asks_about(requests, text.work)) })
+    and every request in requests {
+      any text in texts {
+        text.work == request.work and needs_all(rules, text, asks_about(requests, text.work))
+      }
+    }
+}
+
 pub fn for_document(found: Survey) -> List<Request> {
+  claim are_just_enough(found.rules, found.texts, result)
+  claim result.is_empty() == found.unfit.is_empty()
+
   unfit = Set.of(found.unfit)
 
   // Whatever clears a work in translation also clears it as it was written, so one request will do.
-  found.unfit
+  wanting = unfit.keys()
     .filter(text => text.is_translated or not unfit.has(Version { ..text, is_translated: true }))
-    .flat_map(text => asks(found.rules, text).map(ask => Request { work: text.work, ask }))
+  requests = for_texts(found.rules, wanting)
+  proof one_version_will_do(found, wanting, requests)
+  requests
+}
+
+fn for_texts(rules: Clearance, texts: [Version]) -> List<Request> {
+  proved require every at, text in texts {
+    every earlier in 0..at { texts[earlier].work != text.work }
+  }
+
+  claim are_for(rules, texts, result)
+
+  var requests = List<Request>()
+  for at, text in texts {
+    invariant are_for(rules, texts[..at], requests)
+
+    wanted = asks(rules, text)
+    more = wanted.map(ask => Request { work: text.work, ask })
+    proof adding_a_work(requests, more, text.work, wanted)
+    requests.append(more)
+  }
+
+  requests
 }
 
 fn asks(rules: Clearance, text: Version) -> List<Ask> {

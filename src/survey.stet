@@ -46,7 +46,10 @@ pub type Survey {
   pub readonly tainted: Set<Version>,
   pub readonly barred: Set<Version>,
 }
-  claim @texts.has(@root)
+  claim @texts.has(@root) and contents.is_rooted(@rules.corpus, @root, @texts)
+  claim every text: Version {
+    @unfit.has(text) == (@texts.has(text) and cannot_be_cleared(@rules, text, false))
+  }
   claim every outer in @texts {
     every inner: Version {
       if holds(@rules.corpus, outer, inner) {
@@ -65,6 +68,7 @@ pub type Survey {
   }
 
   // Nothing is tainted without cause.
+  claim @tainted.is_empty() or not @unfit.is_empty()
   claim every at, outer in @tainted.keys() {
     @barred.has(outer)
       or any earlier in 0..at { holds(@rules.corpus, outer, @tainted.keys()[earlier]) }
@@ -93,6 +97,7 @@ pub fn Survey.new(rules: Clearance, document: Str) -> Survey {
   links = contents.links_from(rules.corpus, texts)
   unfit = without_licenses(rules, texts, is_cut: false)
   tainted = contents.leading_to(unfit, links)
+  prove tainted.is_empty() or unfit.has(tainted.keys()[0])
 
   // An excerpt can be removed from its text, but an original can't be removed from its translation.
   stuck = without_licenses(rules, tainted.keys(), is_cut: true)

@@ -1,4 +1,5 @@
-// Why a text counts as cut just if a passage is removed from it, or from something inside it.
+// Why a text counts as cut just if something is removed from it, and why a document that loses
+// nothing has nothing to request.
 part of admission
 
 // Each retained text's parts are retained too, unless it has a passage removed.
@@ -107,5 +108,27 @@ proof fn whole_loses_nothing(
     } by {
       whole_loses_nothing(rules, retained, removals, inner, depth - 1)
     }
+  }
+}
+
+proof fn whole_means_fit(found: Survey, retained: [Retained]) {
+  require is_lawful(found.rules, retained), keeps(retained, found.root)
+  require every kept in retained {
+    every excerpt in contents.excerpts(found.rules.corpus, kept.text) {
+      keeps(retained, kept.text.quoted_in(excerpt))
+    }
+  }
+
+  claim found.unfit.is_empty()
+
+  texts = retained.map(kept => kept.text)
+  prove every text: Version { texts.has(text) == keeps(retained, text) }
+  contents.has_all_rooted(found.rules.corpus, found.root, texts, found.texts)
+  prove every kept in retained { not found.unfit.has(kept.text) } by {
+    prove found.rules.clears(
+      kept.text.work,
+      clearance.Changes { is_translated: kept.text.is_translated },
+      kept.licenses,
+    )
   }
 }

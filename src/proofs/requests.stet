@@ -108,3 +108,71 @@ proof fn asks_are_needed(
     prove every name in extended { would_suit(rules, text, granted, name) }
   }
 }
+
+// The requests are about these texts alone, and are just enough for each.
+spec fn are_for(rules: Clearance, texts: [Version], requests: [Request]) -> Bool {
+  (every text in texts {
+    would_clear(rules, text, asks_about(requests, text.work))
+      and needs_all(rules, text, asks_about(requests, text.work))
+  })
+    and every request in requests {
+      any text in texts { text.work == request.work }
+    }
+}
+
+proof fn adding_a_work(requests: [Request], more: [Request], work: Text, wanted: [Ask]) {
+  require every request in requests { request.work != work }
+  require more.size == wanted.size
+  require every at, request in more { request.work == work and request.ask == wanted[at] }
+  claim asks_about(requests + more, work) == wanted
+  claim every other: Text {
+    other == work or asks_about(requests + more, other) == asks_about(requests, other)
+  }
+
+  prove requests.filter(request => request.work == work).size == 0
+  prove more.filter(request => request.work == work) == more
+  prove every other: Text {
+    other == work or more.filter(request => request.work == other).size == 0
+  }
+}
+
+proof fn one_version_will_do(found: Survey, wanting: [Version], requests: [Request]) {
+  require are_for(found.rules, wanting, requests)
+  require every text in wanting { found.unfit.has(text) }
+  require every text in found.unfit {
+    wanting.has(text) or wanting.has(Version { ..text, is_translated: true })
+  }
+
+  claim are_just_enough(found.rules, found.texts, requests)
+  claim requests.is_empty() == found.unfit.is_empty()
+
+  prove every text in found.texts {
+    would_clear(found.rules, text, asks_about(requests, text.work))
+  } by {
+    fit_needs_nothing(found.rules, text, asks_about(requests, text.work))
+    translating_needs_more(found.rules, text, asks_about(requests, text.work))
+  }
+
+  if wanting.first() is some(text) {
+    unfit_needs_something(found.rules, text, asks_about(requests, text.work))
+  }
+}
+
+proof fn fit_needs_nothing(rules: Clearance, text: Version, granted: [Ask]) {
+  claim cannot_be_cleared(rules, text, false) or would_clear(rules, text, granted)
+}
+
+proof fn unfit_needs_something(rules: Clearance, text: Version, granted: [Ask]) {
+  require cannot_be_cleared(rules, text, false), would_clear(rules, text, granted)
+  claim granted.size > 0
+
+  prove every licenses: List<Text> {
+    not rules.clears(text.work, Changes { is_translated: text.is_translated }, licenses)
+  }
+}
+
+proof fn translating_needs_more(rules: Clearance, text: Version, granted: [Ask]) {
+  claim if would_clear(rules, Version { ..text, is_translated: true }, granted) {
+    would_clear(rules, text, granted)
+  }
+}
