@@ -1,28 +1,79 @@
 // An edition's review, written for people to read.
-import printf
-import ./admission { Decision }
+import printf { replace_control_chars }
+import ./admission { Decision, Removal }
 import ./contents { Version }
 import ./requests { Ask }
 import ./review { Petition, Review }
 import ./survey { Reason }
 
 pub fn as_text(review: Review) -> Text {
+  spec shown = result.parts('\n')
+
+  claim every source in review.attributions { shown.has(replace_control_chars(indented(source))) }
+  claim every decision in review.decisions {
+    shown.has(replace_control_chars(indented(verdict_line(decision))))
+      and every removal in decision.verdict.removals() {
+        shown.has(replace_control_chars(indented(removal_line(removal))))
+      }
+  }
+
   var lines: List<Text> = ["Edition: {review.edition}"]
-  lines.append(section("Documents", review.decisions.flat_map(decision_lines)))
+  lines.append(section("Documents", document_lines(review.decisions)))
   lines.append(section("Attribution", review.attributions))
   lines.append(section("Worth requesting", review.requests.flat_map(petition_lines)))
+  joined(lines)
+}
 
-  // A line break in a name could otherwise pass for another document's verdict.
-  lines.map(line => printf.replace_control_chars(line)).join("\n") + "\n"
+fn joined(lines: [Text]) -> Text {
+  claim every line in lines { result.parts('\n').has(replace_control_chars(line)) }
+
+  var text = ""
+  for at, line in lines {
+    invariant at == 0 and text == "" or text.size > 0 and text[text.size - 1] == '\n'
+    invariant every done in lines[..at] {
+      text.bytes[..text.size - 1].parts('\n').has(replace_control_chars(done))
+    }
+
+    // A line break in a name could otherwise pass for another document's verdict.
+    safe = replace_control_chars(line)
+    proof parts_join(text.bytes[..max(text.size - 1, 0)], '\n', safe)
+    text.add(safe)
+    text.add("\n")
+  }
+
+  proof parts_join(text.bytes[..max(text.size - 1, 0)], '\n', [])
+  text
 }
 
 fn section(title: Str, lines: [Text]) -> List<Text> {
+  claim every line in lines { result.has(indented(line)) }
+
   if lines.is_empty() { return ["", "{title}: none"] }
   heading: List<Text> = ["", "{title}:"]
-  heading + lines.map(line => "  {line}")
+  heading + lines.map(indented)
 }
 
-fn decision_lines(decision: Decision) -> List<Text> {
+fn indented(line: Str) -> Text { "  {line}" }
+
+fn document_lines(decisions: [Decision]) -> List<Text> {
+  claim every decision in decisions {
+    result.has(verdict_line(decision))
+      and every removal in decision.verdict.removals() { result.has(removal_line(removal)) }
+  }
+
+  var lines = List<Text>()
+  for decision in decisions {
+    lines.push(verdict_line(decision))
+    lines.append(decision.verdict.removals().map(removal_line))
+    for kept in decision.retained {
+      lines.push("  use {version_text(kept.text)} under {kept.licenses.join(" AND ")}")
+    }
+  }
+
+  lines
+}
+
+fn verdict_line(decision: Decision) -> Text {
   verdict = match decision.verdict {
     :admit => "admit"
     :admit_without(removals) =>
@@ -30,18 +81,12 @@ fn decision_lines(decision: Decision) -> List<Text> {
     :exclude(reason) => "exclude, since {reason_text(reason)}"
   }
 
-  var lines: List<Text> = ["{decision.document}: {verdict}"]
-  for removal in decision.verdict.removals() {
-    lines.push(
-      "  remove \"{removal.passage}\" from {version_text(removal.within)}, since {reason_text(removal.reason)}"
-    )
-  }
+  "{decision.document}: {verdict}"
+}
 
-  for kept in decision.retained {
-    lines.push("  use {version_text(kept.text)} under {kept.licenses.join(" AND ")}")
-  }
-
-  lines
+fn removal_line(removal: Removal) -> Text {
+  within = version_text(removal.within)
+  "  remove \"{removal.passage}\" from {within}, since {reason_text(removal.reason)}"
 }
 
 fn version_text(text: Version) -> Text {
