@@ -14,8 +14,19 @@ pub type Corpus {
 }
   claim every name, license in @licenses { license.name == name }
 
+  // A removal names a passage, so two with one name could take a credited text out along with it.
+  claim every _, work in @works { has_distinct_passages(work) }
+
 // A work may refer to one that isn't listed, whose terms are then unknown.
 pub data Work { source: Text, terms: Terms?, translation_of: Text?, excerpts: List<Excerpt> }
+
+pub spec fn has_distinct_passages(work: Work) -> Bool {
+  opaque
+
+  every at, excerpt in work.excerpts {
+    every earlier in 0..at { work.excerpts[earlier].passage != excerpt.passage }
+  }
+}
 
 pub type Invalid =
   | bad_license_name(Text)
@@ -113,6 +124,9 @@ fn index_licenses(listed: [License]) -> Map<Text, License> fails Invalid {
 
 fn index_works(entries: [Entry]) -> Map<Text, Work> fails Invalid {
   claim if succeeds { has_works(result, entries) }
+  claim if succeeds {
+    every _, work in result { has_distinct_passages(work) }
+  }
 
   var works = Map<Text, Work>()
   for at, entry in entries {
@@ -125,7 +139,7 @@ fn index_works(entries: [Entry]) -> Map<Text, Work> fails Invalid {
 }
 
 fn read_work(entry: Entry) -> Work fails Invalid {
-  claim if succeeds { result.is_read_from(entry) }
+  claim if succeeds { result.is_read_from(entry) and has_distinct_passages(result) }
 
   if first_repeat(entry.excerpts.map(excerpt => excerpt.passage)) is some(passage) {
     fail :repeated_passage(entry.id, passage)
@@ -149,8 +163,13 @@ fn read_terms(entry: Entry) -> Terms? fails Invalid {
 fn standard_spelling(source: Str) -> Text { unicode.nfc(unicode.words(source).join(" ")) }
 
 fn first_repeat(names: [Text]) -> Text? {
+  claim (result is none) == every at, name in names { not names[..at].has(name) }
+
   var seen = Set<Text>()
-  for name in names {
+  for at, name in names {
+    invariant every other: Text { seen.has(other) == names[..at].has(other) }
+    invariant every done in 0..at { not names[..done].has(names[done]) }
+
     if not seen.add(name) { return name }
   }
 
