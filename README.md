@@ -38,33 +38,51 @@ a built-in meaning. Fields in brackets are optional.
 - **A translation** needs its own terms and its original's. If the original can't be published, nor
   can the translation.
 - **A passage** that can't be published is removed. If the text around it may not be cut, that text
-  goes too, and so on out to the document. A passage is named by the work that quotes it, and has to be
-  removed wherever the document holds that work.
-- **A document's requests** would together let it in whole. An edition's list puts those that help the
-  most documents first. Once one is granted, add it to the table as a license of its own, and put that
-  in the work's terms.
+  goes too, and so on out to the document. A passage is named by the text that quotes it, and has to be
+  removed wherever the document holds that text. A work as written and the same work in translation
+  are two texts, so remove it only from the one that's named.
+- **A document's requests** would together let it in whole, if any unknown terms turn out to suit. An
+  edition's list puts those that help the most documents first. Once one is granted, add it to the
+  table as a license of its own, and put that in the work's terms.
 
 ## What's proved
 
-For every corpus and edition, whenever the library returns a decision:
+The proofs cover every catalog and edition, whenever the library returns an answer.
 
+- A corpus has exactly its catalog's licenses, editions, documents and works, and each work has its
+  entry's source, terms, original and excerpts. So no listed excerpt or original goes unjudged.
 - A text with unknown terms is never admitted, whether as a document, a passage or an original.
-- If you remove the passages that it names, every text that's left, at any depth, is under licenses
-  that meet its terms, permit the edition's uses and ask only for what the edition accepts. They also
-  permit translating it and cutting it, where that's done.
+- If you remove the passages that a decision names, every text that's left, at any depth, is under
+  licenses that meet its terms, permit the edition's uses and ask only for what the edition accepts.
+  They also permit translating it and cutting it, where that's done.
+- A text counts as cut just if a passage is removed from it, or from a text inside it.
+- A text's licenses are those of the first alternative that suits, at each `OR`.
 - A document is only excluded, or a passage removed, if there's no way to keep it under those rules.
 - The attribution list of a document or an edition names each source once. It has exactly the sources
   of retained texts whose chosen licenses need attribution, so none that's only in a removed passage.
+- A document has requests just if it isn't admitted whole. With all of them granted, every text in it
+  has terms that suit. With any one permission, waiver or answer withheld, some text doesn't.
+- The text report has a line for each verdict, each removal and each of the edition's sources.
 
-## What's only tested
+## Where the proofs stop, and what's only tested
 
-- Reading and checking the catalog, which includes parsing terms and matching two spellings of a
-  source, and printing the report and the JSON.
-- Which alternative is chosen, and the reason that's given for a refusal.
-- That a document's requests are enough and that none is needless, by granting them in generated
-  corpora.
-- That a decision always comes, with no crash. Decisions are compared with a plain model, and a script
-  runs 100,000 documents, and translations and excerpts that are tens of thousands deep.
+- **Reading.** The proofs start from a `Catalog`, and take "terms" and "source" to mean whatever the
+  parser and the matching of spellings return. Those two, reading the JSON, and which catalogs are
+  refused are tested. The parser is tried on every run of up to seven words from a set of six.
+- **Granting.** The proof about requests supposes that an exception amends one license for one work,
+  and that whatever was unknown allows everything and holds no further texts. Tests amend generated
+  catalogs in that way, and decide again. That no request is repeated, and that the alternative with
+  the least to ask is the one that's requested, are only tested.
+- **Reasons and orders.** The reason for an exclusion or a removal, the order of a decision's lists
+  and of an edition's sources, and an edition's list of requests are compared with a plain model. The
+  generated catalogs vary the table, the editions, `to_translate`, `to_cut` and nested terms.
+- **Printing.** What the report's lines say, which document they're under, and that there are no
+  others are tested, by reading generated reports back. The JSON and the command are only tested.
+- **That an answer always comes,** with no crash, is tested. A script runs 100,000 documents, and
+  translations and excerpts that are tens of thousands deep.
+
+No rule relies on a check at run time. Indexes, lookups and a few "can't happen" cases are checked
+then, and would stop the program.
 
 100,000 documents with two excerpts each take about a second and 250 MB for an edition. Each decision
 lists all that its document holds, so the cost grows with the total of those lists.
