@@ -81,8 +81,8 @@ The proofs cover every catalog and edition, whenever the library returns an answ
 - **That an answer always comes,** with no crash, is tested. A script runs 100,000 documents, and
   translations and excerpts that are tens of thousands deep.
 
-No rule relies on a check at run time. Indexes, lookups and a few "can't happen" cases are checked
-then, and would stop the program.
+That no name is blank, and that an edition has some uses, are checked at run time, as a catalog is read
+or built.
 
 100,000 documents with two excerpts each take about a second and 250 MB for an edition. Each decision
 lists all that its document holds, so the cost grows with the total of those lists.

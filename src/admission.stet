@@ -118,7 +118,6 @@ pub fn decide(corpus: Corpus, edition: Edition, document: Str) -> Decision {
   }
 
   found = Survey(Clearance { corpus, edition }, document)
-  prove is_all_in(corpus, root, found.texts)
   if found.barred.has(found.root) {
     return Decision {
       document,
@@ -131,12 +130,6 @@ pub fn decide(corpus: Corpus, edition: Edition, document: Str) -> Decision {
 
   retained = retained_texts(found)
   removals = removed_passages(found, retained)
-  prove every kept in retained {
-    every excerpt in contents.excerpts(corpus, kept.text) {
-      holds(corpus, kept.text, kept.text.quoted_in(excerpt))
-    }
-  }
-
   proof cut_means_removed(found, retained, removals)
   prove if removals.is_empty() { found.unfit.is_empty() } by { whole_means_fit(found, retained) }
   prove if removals.size > 0 {

@@ -112,9 +112,7 @@ fn index_licenses(listed: [License]) -> Map<Text, License> fails Invalid {
   claim if succeeds { has_licenses(result, listed) }
 
   var licenses = Map<Text, License>()
-  for at, license in listed {
-    invariant has_licenses(licenses, listed[..at])
-
+  for license in listed {
     if not terms.is_license_name(license.name) { fail :bad_license_name(license.name) }
     if licenses.put(license.name, license) is not none { fail :repeated_license(license.name) }
   }
@@ -168,7 +166,6 @@ fn first_repeat(names: [Text]) -> Text? {
   var seen = Set<Text>()
   for at, name in names {
     invariant every other: Text { seen.has(other) == names[..at].has(other) }
-    invariant every done in 0..at { not names[..done].has(names[done]) }
 
     if not seen.add(name) { return name }
   }

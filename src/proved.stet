@@ -177,12 +177,6 @@ pub proof fn the_catalog_is_obeyed(
         prove every kept in decision.retained { catalog_allows(given, edition, kept) } by {
           cleared_is_allowed(given, rules, kept)
         }
-
-        prove every text in route {
-          any kept in decision.retained {
-            kept.text == text and catalog_allows(given, edition, kept)
-          }
-        }
       }
     }
   }

@@ -114,6 +114,7 @@ fn for_texts(rules: Clearance, texts: [Version]) -> List<Request> {
 
   var requests = List<Request>()
   for at, text in texts {
+    // No two texts share a work, so one's requests leave the others' as they were.
     invariant are_for(rules, texts[..at], requests)
 
     wanted = asks(rules, text)
@@ -173,13 +174,14 @@ fn licenses_to_extend(terms: Terms, usable: [Text], gaps: Map<Text, Gap>) -> Lis
   // Each choice was made by itself, so in "(A OR B) AND B", A may have been taken for nothing.
   var needed = candidates
   for at, candidate in reverse candidates {
-    invariant terms.is_met_by(usable + needed)
     invariant every name in needed { candidates.has(name) }
     invariant every name in candidates[at..] {
       if needed.has(name) { is_essential(terms, usable + needed, name) }
     }
 
     others = needed.filter(name => name != candidate)
+
+    // If all the others together can't meet the terms, then no smaller set of them can.
     prove every licenses: List<Text> {
       if terms.is_met_by(licenses) and every name in licenses { (usable + others).has(name) } {
         terms.is_met_by(usable + others)

@@ -108,9 +108,6 @@ pub fn Terms.choose(self, usable: [Text]) -> List<Text>? {
       var chosen = List<Text>()
       for at, part in parts {
         invariant every done in parts[..at] { done.is_met_by(chosen) and done.is_met_by(usable) }
-        invariant every name: Text {
-          chosen.has(name) == any done in parts[..at] { done.prefers(usable, name) }
-        }
 
         more = try part.choose(usable)
         both = union(chosen, more)

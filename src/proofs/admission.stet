@@ -33,7 +33,6 @@ proof fn cut_means_removed(found: Survey, retained: [Retained], removals: [Remov
 
   claim every kept in retained { kept.is_cut == is_abridged(corpus, removals, kept.text) }
 
-  prove accounts_for_parts(corpus, retained, removals)
   prove every at, text in found.tainted.keys() {
     if keeps(retained, text) { is_abridged(corpus, removals, text) }
   } by {
@@ -98,8 +97,6 @@ proof fn whole_loses_nothing(
   claim not loses_a_passage(rules.corpus, removals, text, depth)
   decreases depth
 
-  prove every removal in removals { holds(rules.corpus, removal.within, removal.quoted) }
-
   if depth > 0 {
     prove every inner: Version {
       if holds(rules.corpus, text, inner) {
@@ -124,11 +121,5 @@ proof fn whole_means_fit(found: Survey, retained: [Retained]) {
   texts = retained.map(kept => kept.text)
   prove every text: Version { texts.has(text) == keeps(retained, text) }
   contents.has_all_rooted(found.rules.corpus, found.root, texts, found.texts)
-  prove every kept in retained { not found.unfit.has(kept.text) } by {
-    prove found.rules.clears(
-      kept.text.work,
-      clearance.Changes { is_translated: kept.text.is_translated },
-      kept.licenses,
-    )
-  }
+  prove every kept in retained { not found.unfit.has(kept.text) }
 }

@@ -69,6 +69,10 @@ proof fn asks_are_enough(
   }
 
   licenses = gaps.keys().filter(name => usable.has(name) or extended.has(name))
+
+  // These steps keep the search short.
+  prove every name in usable { licenses.has(name) }
+  prove every name in extended { gaps.keys().has(name) and licenses.has(name) }
   more_is_enough(terms, usable + extended, licenses)
   prove every name in licenses {
     terms.mentions(name) and would_suit(rules, text, wanted, name)
@@ -130,10 +134,6 @@ proof fn adding_a_work(requests: [Request], more: [Request], work: Text, wanted:
   }
 
   prove requests.filter(request => request.work == work).size == 0
-  prove more.filter(request => request.work == work) == more
-  prove every other: Text {
-    other == work or more.filter(request => request.work == other).size == 0
-  }
 }
 
 proof fn one_version_will_do(found: Survey, wanting: [Version], requests: [Request]) {
@@ -165,10 +165,6 @@ proof fn fit_needs_nothing(rules: Clearance, text: Version, granted: [Ask]) {
 proof fn unfit_needs_something(rules: Clearance, text: Version, granted: [Ask]) {
   require cannot_be_cleared(rules, text, false), would_clear(rules, text, granted)
   claim granted.size > 0
-
-  prove every licenses: List<Text> {
-    not rules.clears(text.work, Changes { is_translated: text.is_translated }, licenses)
-  }
 }
 
 proof fn translating_needs_more(rules: Clearance, text: Version, granted: [Ask]) {
