@@ -60,12 +60,12 @@ proof fn asks_are_enough(
   require terms.is_met_by(usable + extended)
   claim would_clear(rules, text, wanted)
 
-  prove every name in usable {
-    terms.mentions(name) and would_suit(rules, text, wanted, name)
-  }
-
-  prove every name in extended {
-    terms.mentions(name) and would_suit(rules, text, wanted, name)
+  prove every name, gap in gaps {
+    if usable.has(name) or extended.has(name) { would_suit(rules, text, wanted, name) }
+  } by {
+    prove is_expected_gap(rules, text, name, gap)
+    prove is_closed(gap) or wanted.has(:exception(gap))
+    closing_the_gap(rules, text, name, gap, wanted)
   }
 
   licenses = gaps.keys().filter(name => usable.has(name) or extended.has(name))
@@ -74,9 +74,12 @@ proof fn asks_are_enough(
   prove every name in usable { licenses.has(name) }
   prove every name in extended { gaps.keys().has(name) and licenses.has(name) }
   more_is_enough(terms, usable + extended, licenses)
-  prove every name in licenses {
-    terms.mentions(name) and would_suit(rules, text, wanted, name)
-  }
+  prove every name in licenses { gaps.has(name) and would_suit(rules, text, wanted, name) }
+}
+
+proof fn closing_the_gap(rules: Clearance, text: Version, name: Text, gap: Gap, granted: [Ask]) {
+  require is_expected_gap(rules, text, name, gap), is_closed(gap) or granted.has(:exception(gap))
+  claim would_suit(rules, text, granted, name)
 }
 
 proof fn asks_are_needed(
