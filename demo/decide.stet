@@ -1,7 +1,6 @@
-// Calls the library with a catalog that's built in code.
-import /src/admission
-import /src/catalog { Catalog, Edition, Entry, Excerpt, License }
-import /src/corpus { Corpus }
+// Calls the library with a catalog that's built in code. Imported by name, it shows only what another
+// project would see.
+import admit { Catalog, Corpus, Edition, Entry, Excerpt, License }
 
 fn main() {
   open = Edition { name: "open", uses: ["share"] }
@@ -14,7 +13,7 @@ fn main() {
     documents: [Entry { id: "essay", source: "Tom Okafor", terms: "CC-BY", excerpts: [epigraph] }],
   })
 
-  decision = admission.decide(corpus, open, "essay")
+  decision = admit.decide(corpus, open, "essay")
   for removal in decision.verdict.removals() { Console.print("remove {removal.passage}") }
   for source in decision.attributions { Console.print("credit {source}") }
 }
