@@ -12,9 +12,11 @@ and gives the licenses that it chose, the attribution list and the permissions w
 It exits with 0 whatever the verdicts are, with 1 for an invalid catalog, with 2 for wrong arguments
 or a file that it can't read, and with 3 if output was lost.
 
-To call it from Stet, check a catalog with `Corpus(catalog)`. Then use
-`admission.decide(corpus, edition, id)` for one document, or `review.of_edition(corpus, edition)` for
-all of them. demo/decide.stet is a whole example. The library does no input or output.
+To call it from your own Stet project, run `stet add DIR corpus/admit` there, where DIR is this folder,
+and write `import corpus/admit`. Check a catalog with `admit.Corpus(catalog)`. Then use
+`admit.decide(corpus, edition, id)` for one document, or `admit.review_edition(corpus, edition)` for
+all of them. admit.stet has all that you can call, and demo/decide.stet is a whole example. The library
+does no input or output.
 
 ## The catalog
 

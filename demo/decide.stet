@@ -1,5 +1,5 @@
-// Calls the library with a catalog that's built in code. Imported by name, it shows only what another
-// project would see.
+// Calls the library with a catalog that's built in code. Imported by name, it shows only what
+// another project would see.
 import admit { Catalog, Corpus, Edition, Entry, Excerpt, License }
 
 fn main() {
