@@ -121,3 +121,21 @@ test "a line break in a passage's name can't hide its removal" {
     "use a under BY",
   ]
 }
+
+test "a work's id can't pass for another work in translation" {
+  lookalike = "poem (in translation)"
+  document = work("a", "BY", [lookalike], translates: "poem")
+  in_original = corpus_of([document], [work("poem", "BY", ["lost"]), work(lookalike, "BY")])
+  in_lookalike = corpus_of([document], [work("poem", "BY"), work(lookalike, "BY", ["lost"])])
+  removals = [in_original, in_lookalike].map(corpus => {
+    items_under(as_text(review.of_edition(corpus, open)), "Documents")[0].1[0]
+  })
+
+  expect split_at(removals[0], ", since ").0 != split_at(removals[1], ", since ").0
+}
+
+test "an id that starts with spaces can't put its lines under another document" {
+  corpus = corpus_of([work("a", "BY"), work("  b", "BY", ["lost"])])
+  documents = items_under(as_text(review.of_edition(corpus, open)), "Documents")
+  expect documents[0] == ("a: admit", ["use a under BY"])
+}
