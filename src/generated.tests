@@ -88,6 +88,55 @@ fn some_of(edit rng: Rng, words: [Text], chance: F64) -> List<Text> {
   words.filter(_ => rng.chance(chance))
 }
 
+// Bits of a report, and what else could make a name hard to pick out of a line.
+const oddities: List<Text> = [
+  "", "", "  ", "\t", "\n", "\"", "\\", ":", ",", ": admit", ", ", " (in translation)", " under K",
+  " from ", ", since ", " and waive ", "é",
+]
+
+// The same catalog, with oddities around each id, passage, permission and obligation.
+pub fn with_odd_names(take given: Catalog, seed: u64) -> Catalog {
+  var renamed = given
+  for edit license in renamed.licenses {
+    license.permits = odd_names(license.permits, seed)
+    license.obligations = odd_names(license.obligations, seed)
+  }
+
+  for edit edition in renamed.editions {
+    edition.uses = odd_names(edition.uses, seed)
+    edition.accepts = odd_names(edition.accepts, seed)
+  }
+
+  Catalog {
+    ..renamed,
+    to_translate: odd_names(renamed.to_translate, seed),
+    to_cut: odd_names(renamed.to_cut, seed),
+    documents: renamed.documents.map(entry => odd_entry(entry, seed)),
+    other_works: renamed.other_works.map(entry => odd_entry(entry, seed)),
+  }
+}
+
+fn odd_entry(entry: Entry, seed: u64) -> Entry {
+  Entry {
+    ..entry,
+    id: odd_name(entry.id, seed),
+    translation_of: if entry.translation_of is some(id) { odd_name(id, seed) } else { none },
+    excerpts: entry.excerpts.map(excerpt => Excerpt {
+      passage: odd_name(excerpt.passage, seed),
+      from: odd_name(excerpt.from, seed),
+    }),
+  }
+}
+
+fn odd_names(names: [Text], seed: u64) -> List<Text> { names.map(name => odd_name(name, seed)) }
+
+// A name comes out the same wherever it's used.
+fn odd_name(name: Str, seed: u64) -> Text {
+  var rng = random.stream(seed, name.bytes.sum(byte => Int(byte)))
+  before = one_of(edit rng, oddities)
+  before + name + one_of(edit rng, oddities)
+}
+
 // The tests that use these catalogs would show little if nearly every document ended the same way.
 test "each verdict, and each reason for one, is common" {
   var counts = Map<Text, Int>()

@@ -1,5 +1,6 @@
+import json
 import ./corpus { Corpus }
-import ./generated { any_catalog }
+import ./generated { any_catalog, with_odd_names }
 import ./review
 import ./samples { corpus_of, open, work }
 import ./survey { Problem }
@@ -22,25 +23,47 @@ fn items_under(report: Str, heading: Str) -> List<(Text, List<Text>)> {
   items
 }
 
+// Cuts a line at the first separator that isn't inside quotes.
+fn cut_at(line: Str, separator: Str) -> (Text, Text?) {
+  var is_quoted = false, is_escaped = false
+  for at, byte in line.bytes {
+    if not is_quoted and line.bytes[at..].starts_with(separator) {
+      return (line[..at], line[at + separator.size..])
+    }
+
+    if byte == '"' and not is_escaped { is_quoted = not is_quoted }
+    is_escaped = is_quoted and byte == '\\' and not is_escaped
+  }
+
+  (line, none)
+}
+
 fn split_at(line: Str, separator: Str) -> (Text, Text) {
-  (before, some(after)) = line.cut_text(separator) else panic("no '{separator}' in '{line}'")
+  (before, some(after)) = cut_at(line, separator) else panic("no '{separator}' in '{line}'")
   (before, after)
 }
 
+fn read_name(text: Str) -> Text { json.unquote(text) else text }
+
+fn read_names(text: Str) -> List<Text> {
+  (first, rest) = cut_at(text, ", ")
+  [read_name(first)] + if rest is some(others) { read_names(others) } else { [] }
+}
+
 fn read_version(text: Str) -> Version {
-  id = text.strip_suffix(" (in translation)") else return Version { work: text }
-  Version { work: id, is_translated: true }
+  id = text.strip_suffix(" (in translation)") else return Version { work: read_name(text) }
+  Version { work: read_name(id), is_translated: true }
 }
 
 fn read_reason(text: Str) -> Reason {
   (id, description) = split_at(text, " ")
   problem = Problem.all.first_where(each => each.description == description)
-  Reason { work: id, problem: problem else panic("'{description}' isn't a reason") }
+  Reason { work: read_name(id), problem: problem else panic("'{description}' isn't a reason") }
 }
 
 fn expect_decision(heading: Str, details: [Text], decision: Decision) {
   (document, verdict) = split_at(heading, ": ")
-  expect document == decision.document
+  expect read_name(document) == decision.document
   match decision.verdict {
     :admit => expect verdict == "admit"
     :admit_without(removals) => expect verdict.starts_with("admit with {removals.size} passage")
@@ -49,10 +72,11 @@ fn expect_decision(heading: Str, details: [Text], decision: Decision) {
 
   var removed = List<(Text, Version, Reason)>(), used = List<(Version, List<Text>)>()
   for line in details {
-    if line.strip_prefix("remove \"") is some(removal) {
-      (passage, rest) = split_at(removal, "\" from ")
+    if line.strip_prefix("remove ") is some(removal) {
+      (passage, rest) = split_at(removal, " from ")
+      expect passage.starts_with("\"")
       (within, reason) = split_at(rest, ", since ")
-      removed.push((passage, read_version(within), read_reason(reason)))
+      removed.push((read_name(passage), read_version(within), read_reason(reason)))
     } else {
       (text, licenses) = split_at(split_at(line, "use ").1, " under ")
       used.push((read_version(text), licenses.split_text(" AND ").map(name => "{name}")))
@@ -66,30 +90,33 @@ fn expect_decision(heading: Str, details: [Text], decision: Decision) {
 
 fn expect_petition(heading: Str, details: [Text], petition: Petition) {
   (subject, wish) = split_at(heading, ": ")
-  id = petition.request.work
-  expect subject == if petition.source is some(source) { "{id} ({source})" } else { id }
-  expect details == ["for {petition.documents.join(", ")}"]
+  (id, owner) = cut_at(subject, " ")
+  expect read_name(id) == petition.request.work
+  expect owner == petition.source.map(source => "({source})")
+  expect details.size == 1 and details[0].starts_with("for ")
+  expect read_names(split_at(details[0], "for ").1) == petition.documents
 
-  words: List<Text> = wish.replace(",", "").words().map(word => "{word}")
   match petition.request.ask {
     :listing => expect wish == "find this work, and add it to the catalog"
     :terms => expect wish == "find out its terms"
-    :license_entry(name) => expect words[..2] == ["add", name]
+    :license_entry(name) => expect wish.starts_with("add {name} ")
     :exception(gap) => {
-      expect words_after(words, "permit") == gap.missing_permissions
-      expect words_after(words, "waive") == gap.unmet_obligations
-      expect wish.ends_with(" exception to {gap.license}")
+      (wishes, license) = split_at(wish, ", as an exception to ")
+      expect names_after(wishes, "permit") == gap.missing_permissions
+      expect names_after(wishes, "waive") == gap.unmet_obligations
+      expect license == gap.license
     }
   }
 }
 
-fn words_after(words: [Text], verb: Str) -> List<Text> {
-  at = words.find(verb) else return []
-  words[at + 1..].split_where(word => word is "and" | "as")[0]
+fn names_after(wishes: Str, verb: Str) -> List<Text> {
+  (_, some(rest)) = cut_at(wishes, " {verb} ") else return []
+  read_names(cut_at(rest, " and ").0)
 }
 
 test "all that was decided can be read back from the report, and nothing else" (seed: u64) {
-  corpus = Corpus(any_catalog(seed, each(0..3)))
+  given = any_catalog(seed, each(0..3))
+  corpus = Corpus(each(given, with_odd_names(given, seed)))
   reviewed = review.of_edition(corpus, corpus.editions[0])
   report = as_text(reviewed)
 
