@@ -45,4 +45,6 @@
   "NC OR Mystery" doesn't.
 - A license that isn't in the table is requested for each work that names it, though one row settles
   them all.
-- The text report shows each control character or direction mark as U+FFFD. The JSON keeps them.
+- The text report quotes an id, a permission or an obligation as JSON does, unless it's one plain word.
+  A passage's name is always quoted. Any control character or direction mark that's left is shown as
+  U+FFFD. The JSON keeps them.

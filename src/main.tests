@@ -66,7 +66,7 @@ test "a name can't forge a line of the report" with scenarios {
   with_tool(() => {
     forged = demo.replace(`"pamphlet"`, `"pamphlet: admit\n  x"`)
     expect run_command("-", input: forged).stdout
-      .contains("\n  pamphlet: admit\u{fffd}  x: exclude")
+      .contains("\n  " + `"pamphlet: admit\n  x": exclude`)
   })
 }
 

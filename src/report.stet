@@ -1,4 +1,5 @@
 // An edition's review, written for people to read.
+import json
 import printf { replace_control_chars }
 import ./admission { Decision, Removal }
 import ./contents { Version }
@@ -34,7 +35,7 @@ fn joined(lines: [Text]) -> Text {
       text.bytes[..text.size - 1].parts('\n').has(replace_control_chars(done))
     }
 
-    // A line break in a name could otherwise pass for another document's verdict.
+    // A line break in a name could otherwise pass for a line of the report.
     safe = replace_control_chars(line)
     proof parts_join(text.bytes[..max(text.size - 1, 0)], '\n', safe)
     text.add(safe)
@@ -81,25 +82,37 @@ fn verdict_line(decision: Decision) -> Text {
     :exclude(reason) => "exclude, since {reason_text(reason)}"
   }
 
-  "{decision.document}: {verdict}"
+  "{name_text(decision.document)}: {verdict}"
 }
 
 fn removal_line(removal: Removal) -> Text {
   within = version_text(removal.within)
-  "  remove \"{removal.passage}\" from {within}, since {reason_text(removal.reason)}"
+  "  remove {json.quote(removal.passage)} from {within}, since {reason_text(removal.reason)}"
 }
 
 fn version_text(text: Version) -> Text {
-  if text.is_translated { "{text.work} (in translation)" } else { text.work }
+  name = name_text(text.work)
+  if text.is_translated { "{name} (in translation)" } else { name }
 }
 
-fn reason_text(reason: Reason) -> Text { "{reason.work} {reason.problem.description}" }
+// A name is quoted unless it's one plain word, so that it can't pass for the words around it.
+fn name_text(name: Str) -> Text {
+  needs_quotes = name.is_empty()
+    or name.ends_with(":")
+    or name.ends_with(",")
+    or name.chars.any(c => c.is_space() or c.is_unsafe_to_print() or c == '"')
+  if needs_quotes { json.quote(name) } else { name }
+}
+
+fn names_text(names: [Text]) -> Text { names.map(name => name_text(name)).join(", ") }
+
+fn reason_text(reason: Reason) -> Text { "{name_text(reason.work)} {reason.problem.description}" }
 
 fn petition_lines(petition: Petition) -> List<Text> {
   owner = if petition.source is some(source) { " ({source})" } else { "" }
   [
-    "{petition.request.work}{owner}: {ask_text(petition.request.ask)}",
-    "  for {petition.documents.join(", ")}",
+    "{name_text(petition.request.work)}{owner}: {ask_text(petition.request.ask)}",
+    "  for {names_text(petition.documents)}",
   ]
 }
 
@@ -111,10 +124,10 @@ fn ask_text(ask: Ask) -> Text {
     :exception(gap) => {
       var wishes = List<Text>()
       if gap.missing_permissions.size > 0 {
-        wishes.push("permit {gap.missing_permissions.join(", ")}")
+        wishes.push("permit {names_text(gap.missing_permissions)}")
       }
 
-      if gap.unmet_obligations.size > 0 { wishes.push("waive {gap.unmet_obligations.join(", ")}") }
+      if gap.unmet_obligations.size > 0 { wishes.push("waive {names_text(gap.unmet_obligations)}") }
       "ask to {wishes.join(" and ")}, as an exception to {gap.license}"
     }
   }

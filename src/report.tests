@@ -143,10 +143,8 @@ test "an edition with no documents says so in each section" {
 
 test "a line break in a passage's name can't hide its removal" {
   report = as_text(review.of_edition(corpus_of([work("a", "BY", ["x\n\ny"])]), open))
-  expect items_under(report, "Documents")[0].1 == [
-    "remove \"from x\u{fffd}\u{fffd}y\" from a, since x\u{fffd}\u{fffd}y has unknown terms",
-    "use a under BY",
-  ]
+  expect items_under(report, "Documents")[0].1
+    == [`remove "from x\n\ny" from a, since "x\n\ny" has unknown terms`, "use a under BY"]
 }
 
 test "a work's id can't pass for another work in translation" {
@@ -165,4 +163,13 @@ test "an id that starts with spaces can't put its lines under another document" 
   corpus = corpus_of([work("a", "BY"), work("  b", "BY", ["lost"])])
   documents = items_under(as_text(review.of_edition(corpus, open)), "Documents")
   expect documents[0] == ("a: admit", ["use a under BY"])
+}
+
+test "what quoting leaves in can't break a line or turn it around" {
+  report = as_text(review.of_edition(corpus_of([work("a\u{2028}\u{202e}", "")]), open))
+  expect report.contains("\n  \"a\u{fffd}\u{fffd}\": exclude")
+}
+
+test "a name that ends in punctuation is quoted, but a DOI isn't" {
+  expect names_text(["f:", "f,", "", "doi:10.1000/182"]) == `"f:", "f,", "", doi:10.1000/182`
 }
