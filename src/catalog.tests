@@ -40,3 +40,8 @@ expect read(smallest.replace(`"uses": ["share"]`, `"uses": []`)) fails json.Erro
   path: "editions[0].uses",
   ..,
 }
+
+test "a source that shows nothing is refused, as a blank one is" {
+  unseen = each("\u{200b}", "\u{feff}", " \u{200f} ")
+  expect read(smallest.replace("Ann", unseen)) fails json.Error { path: "documents[0].source", .. }
+}
