@@ -26,7 +26,10 @@
 
 ## Other rules
 - Ids, license names, permissions and obligations match only if they're spelled exactly alike.
-- Two sources are the same if they differ only in spacing, or in how an accent is encoded.
+- Two sources are the same if they differ only in spacing, in how an accent is encoded, or in direction
+  marks, soft hyphens and zero-width spaces. Those marks are left out of the credit. Joiners and
+  variation selectors are part of the spelling.
+- A name is blank if it has only spaces and invisible characters.
 - A license's name has only ASCII letters, digits and `. + - _`. Terms can't nest 100 parentheses deep.
 - The whole catalog is refused for an unknown field, a name that's listed twice, terms that can't be
   parsed, an edition with no uses, or a work that's a translation of itself, however indirectly.

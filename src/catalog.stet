@@ -2,7 +2,11 @@
 import json { Json }
 import unicode
 
-pub type Name = Text where not unicode.trim(it).is_empty(), "can't be blank"
+pub type Name = Text where is_visible(it), "can't be blank"
+
+fn is_visible(name: Str) -> Bool {
+  name.chars.any(c => not c.is_space() and not unicode.is_default_ignorable(c))
+}
 
 // With no uses to permit, even "all rights reserved" would pass.
 pub type Uses = List<Text> where it.size > 0, "can't be empty"

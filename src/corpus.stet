@@ -157,8 +157,21 @@ fn read_terms(entry: Entry) -> Terms? fails Invalid {
   terms.parse(text) catch e { fail :bad_terms(entry.id, e.message) }
 }
 
-// Two spellings that differ only in spacing, or in how an accent is encoded, are one source.
-fn standard_spelling(source: Str) -> Text { unicode.nfc(unicode.words(source).join(" ")) }
+// Two spellings that differ only in spacing, in layout marks, or in how an accent is encoded, are
+// one source.
+fn standard_spelling(source: Str) -> Text {
+  unmarked = unicode.split_where(source, is_layout_mark).join("")
+  unicode.nfc(unicode.words(unmarked).join(" "))
+}
+
+// These can't be seen, and come along when a name is pasted. Joiners and variation selectors aren't
+// among them, since those are part of how a name is spelled.
+table is_layout_mark(c: Char) -> Bool {
+  '\u{ad}' or '\u{200b}' or '\u{2060}' or '\u{feff}' => true  // where a line may break, or may not
+  '\u{61c}' or '\u{200e}' or '\u{200f}' => true               // which way it runs
+  '\u{202a}'..='\u{202e}' or '\u{2066}'..='\u{2069}' => true  // which way a part of it runs
+  else                                  => false
+}
 
 fn first_repeat(names: [Text]) -> Text? {
   claim (result is none) == every at, name in names { not names[..at].has(name) }
