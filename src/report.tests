@@ -173,3 +173,11 @@ test "what quoting leaves in can't break a line or turn it around" {
 test "a name that ends in punctuation is quoted, but a DOI isn't" {
   expect names_text(["f:", "f,", "", "doi:10.1000/182"]) == `"f:", "f,", "", doi:10.1000/182`
 }
+
+test "a work that's admitted is only blamed for what goes wrong in translation" {
+  works = [work("a", "BY", translates: "poem"), work("poem", each("ND", "UNCUT"), ["motto"])]
+  report = as_text(review.of_edition(corpus_of(works, [work("motto", "ND")]), open))
+  documents = items_under(report, "Documents")
+  expect documents[0].0.starts_with("a: exclude, since poem (in translation) ")
+  expect documents[1].0 == "poem: admit"
+}
