@@ -5,7 +5,9 @@ import ./clearance { Clearance }
 import ./contents { Version, holds, is_all_in, is_rooted }
 import ./corpus { Corpus }
 import ./requests { Request, are_just_enough }
-import ./survey { Reason, Retained, Survey, has_first_choice, is_lawful, keeps, licenses_for }
+import ./survey {
+  Reason, Retained, Survey, has_first_choice, is_lawful, is_to_blame, keeps, licenses_for,
+}
 
 part proofs/admission
 
@@ -112,6 +114,10 @@ pub fn decide(corpus: Corpus, edition: Edition, document: Str) -> Decision {
     }
   }
 
+  // Nor is there one to keep the text that a reason blames.
+  claim if result.verdict is :exclude(reason) { is_to_blame(rules, reason) }
+  claim every removal in result.verdict.removals() { is_to_blame(rules, removal.reason) }
+
   claim result.requests.is_empty() == (result.verdict is :admit)
   claim any texts: List<Version> {
     is_all_in(corpus, root, texts) and are_just_enough(rules, texts, result.requests)
@@ -195,6 +201,7 @@ fn removed_passages(found: Survey, retained: [Retained]) -> List<Removal> {
     keeps(retained, removal.within)
       and found.barred.has(removal.quoted)
       and is_passage(found.rules.corpus, removal)
+      and is_to_blame(found.rules, removal.reason)
   }
 
   var removals = List<Removal>()
@@ -209,6 +216,7 @@ fn barred_passages(found: Survey, within: Version) -> List<Removal> {
     removal.within == within
       and found.barred.has(removal.quoted)
       and is_passage(found.rules.corpus, removal)
+      and is_to_blame(found.rules, removal.reason)
   }
 
   contents.excerpts(found.rules.corpus, within).filter_map(excerpt => {

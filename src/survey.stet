@@ -91,6 +91,16 @@ pub table Problem  | description: Str {
 // `work` is the barred text itself, or an original that it translates.
 pub data Reason { work: Text, problem: Problem }
 
+// The text that's blamed.
+pub fn Reason.text(self) -> Version { Version { work: @work } }
+
+// There's no lawful way for the edition to publish the text that's blamed.
+pub spec fn is_to_blame(rules: Clearance, reason: Reason) -> Bool {
+  every plan: List<Retained> {
+    if is_lawful(rules, plan) { not keeps(plan, reason.text()) }
+  }
+}
+
 pub fn Survey.new(rules: Clearance, document: Str) -> Survey {
   root = Version { work: document }
   texts = contents.everything_in(rules.corpus, root)
@@ -139,6 +149,7 @@ fn without_licenses(rules: Clearance, texts: [Version], is_cut: Bool) -> List<Ve
 
 pub fn Survey.why_barred(self, text: Version) -> Reason {
   require @barred.has(text)
+  claim is_to_blame(@rules, result)
 
   lineage = graph.reachable([text], outer => contents.originals(@rules.corpus, outer)).keys()
   if without_licenses(@rules, lineage, is_cut: false).first() is some(unfit) {
