@@ -39,7 +39,8 @@
 - A document's texts are listed nearest first, with an original before the excerpts beside it.
   Sources are listed in the order of the first texts that need them, and of the documents.
 - The reason for a refusal names the nearest of a text and its originals whose terms are unknown or
-  don't suit. Only if there's none does it name the nearest that may not be cut.
+  don't suit. Only if there's none does it name the nearest that may not be cut. It says if that text
+  is in translation, since the work may be fine as written.
 - Among alternatives, a request is for the one with the fewest permissions and waivers to ask for.
   Each `OR` is weighed by itself, so with several of them the total may not be the least possible.
 - Permission to cut is never requested, since requests aim to leave nothing to cut.

@@ -60,6 +60,7 @@ The proofs cover every catalog and edition, whenever the library returns an answ
 - A text counts as cut just if a passage is removed from it, or from a text inside it.
 - A text's licenses are those of the first alternative that suits, at each `OR`.
 - A document is only excluded, or a passage removed, if there's no way to keep it under those rules.
+  Nor is there a way to keep the text that the reason blames.
 - The attribution list of a document or an edition names each source once. It has exactly the sources
   of retained texts whose chosen licenses need attribution, so none that's only in a removed passage.
 - A document has requests just if it isn't admitted whole. With all of them granted, every text in it

@@ -32,7 +32,9 @@ test "--json prints each edition's review on a line of its own" with scenarios {
       == corpus.editions.map(edition => review.of_edition(corpus, edition))
     expect lines[0].contains(`"document":"folk-tale","verdict":"admit"`)
     expect lines[0].contains(`"verdict":{"admit_without":[{"passage":"closing stanza"`)
-    expect lines[0].contains(`"verdict":{"exclude":{"work":"pamphlet","problem":"unknown_terms"}}`)
+    expect lines[0].contains(
+      `"verdict":{"exclude":{"work":"pamphlet","is_translated":false,"problem":"unknown_terms"}}`
+    )
   })
 }
 

@@ -152,15 +152,18 @@ fn Model.lineage(self, part: Part) -> List<Part> {
 // Terms that couldn't suit even a whole text are named before a ban on cutting.
 fn Model.reason(self, part: Part) -> Reason {
   for each in @lineage(part) {
-    if @options(each) is none { return Reason { work: each.0, problem: :unknown_terms } }
+    if @options(each) is none {
+      return Reason { work: each.0, is_translated: each.1, problem: :unknown_terms }
+    }
+
     if @choice(each, is_cut: false) is none {
-      return Reason { work: each.0, problem: :unsuitable_terms }
+      return Reason { work: each.0, is_translated: each.1, problem: :unsuitable_terms }
     }
   }
 
   for each in @lineage(part) {
     if @choice(each, is_cut: not @is_whole(each)) is none {
-      return Reason { work: each.0, problem: :cannot_be_cut }
+      return Reason { work: each.0, is_translated: each.1, problem: :cannot_be_cut }
     }
   }
 

@@ -106,7 +106,9 @@ fn name_text(name: Str) -> Text {
 
 fn names_text(names: [Text]) -> Text { names.map(name => name_text(name)).join(", ") }
 
-fn reason_text(reason: Reason) -> Text { "{name_text(reason.work)} {reason.problem.description}" }
+fn reason_text(reason: Reason) -> Text {
+  "{version_text(reason.text())} {reason.problem.description}"
+}
 
 fn petition_lines(petition: Petition) -> List<Text> {
   owner = if petition.source is some(source) { " ({source})" } else { "" }

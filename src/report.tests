@@ -56,9 +56,10 @@ fn read_version(text: Str) -> Version {
 }
 
 fn read_reason(text: Str) -> Reason {
-  (id, description) = split_at(text, " ")
-  problem = Problem.all.first_where(each => each.description == description)
-  Reason { work: read_name(id), problem: problem else panic("'{description}' isn't a reason") }
+  problem = Problem.all.first_where(each => text.ends_with(" {each.description}"))
+    else panic("'{text}' isn't a reason")
+  blamed = read_version(text.trim_suffix(" {problem.description}"))
+  Reason { work: blamed.work, is_translated: blamed.is_translated, problem }
 }
 
 fn expect_decision(heading: Str, details: [Text], decision: Decision) {

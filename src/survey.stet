@@ -88,11 +88,11 @@ pub table Problem  | description: Str {
   cannot_be_cut    | "holds a passage that would have to be removed, and may not be cut"
 }
 
-// `work` is the barred text itself, or an original that it translates.
-pub data Reason { work: Text, problem: Problem }
+// `work` is the barred text itself, or an original that it translates. If it's blamed in
+// translation, it may still be fine as it was written.
+pub data Reason { work: Text, is_translated: Bool = false, problem: Problem }
 
-// The text that's blamed.
-pub fn Reason.text(self) -> Version { Version { work: @work } }
+pub fn Reason.text(self) -> Version { Version { work: @work, is_translated: @is_translated } }
 
 // There's no lawful way for the edition to publish the text that's blamed.
 pub spec fn is_to_blame(rules: Clearance, reason: Reason) -> Bool {
@@ -156,13 +156,14 @@ pub fn Survey.why_barred(self, text: Version) -> Reason {
     is_known = known_terms(@rules.corpus, unfit.work) is not none
     return Reason {
       work: unfit.work,
+      is_translated: unfit.is_translated,
       problem: if is_known { :unsuitable_terms } else { :unknown_terms },
     }
   }
 
   stuck = without_licenses(@rules, lineage.filter(each => @tainted.has(each)), is_cut: true)
   uncut = stuck.first() else panic("a text is only barred by its own terms or an original's")
-  Reason { work: uncut.work, problem: :cannot_be_cut }
+  Reason { work: uncut.work, is_translated: uncut.is_translated, problem: :cannot_be_cut }
 }
 
 proof fn tainted_is_never_whole(

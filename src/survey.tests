@@ -18,8 +18,9 @@ test "a translation is barred by any original behind it" {
   a = work("a", "ND", translates: "b")
   b = work("b", "BY", translates: "c")
   expect obstacle([a, b, work("c", "BY")]) is none
-  expect obstacle([a, b, work("c", "ND")]) == Reason { work: "c", problem: :unsuitable_terms }
-  expect obstacle([a, b]) == Reason { work: "c", problem: :unknown_terms }
+  expect obstacle([a, b, work("c", "ND")])
+    == Reason { work: "c", is_translated: true, problem: :unsuitable_terms }
+  expect obstacle([a, b]) == Reason { work: "c", is_translated: true, problem: :unknown_terms }
 }
 
 test "a bad passage only bars a text that may not be cut" {
@@ -33,5 +34,5 @@ test "cutting a translation takes the original's permission only if the passage 
   a = work("a", "BY", ["lost"], translates: "b")
   expect obstacle([a, work("b", "UNCUT")]) is none
   expect obstacle([a, work("b", "UNCUT", ["lost"])])
-    == Reason { work: "b", problem: :cannot_be_cut }
+    == Reason { work: "b", is_translated: true, problem: :cannot_be_cut }
 }

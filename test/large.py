@@ -62,7 +62,8 @@ def many_documents(count=100_000):
 def deep_translations(depth=100_000):
     works = [work(f"w{n}", translates=f"w{n + 1}") for n in range(depth)]
     [decision] = review(works[:1], works[1:])["decisions"]
-    assert decision["verdict"] == {"exclude": {"work": f"w{depth}", "problem": "unknown_terms"}}
+    reason = {"work": f"w{depth}", "is_translated": True, "problem": "unknown_terms"}
+    assert decision["verdict"] == {"exclude": reason}
 
 
 def tangled_excerpts(depth=50_000):
