@@ -28,3 +28,27 @@ test "each request is listed once, and the one that helps most comes first" {
 
 expect of_edition(corpus_of([]), open)
   == Review { edition: "open", decisions: [], attributions: [], requests: [] }
+
+test "a license that's missing from the table is requested once, for all that wait on it" {
+  documents = [
+    work("a", "BY", ["poem"]),
+    work("b", "BY", ["poem"]),
+    work("c", "X"),
+    work("d", "X"),
+    work("e", "X", ["d"]),
+  ]
+  review = of_edition(corpus_of(documents, [work("poem", "NC")]), open)
+  expect review.requests.map(petition => (petition.request.work, petition.documents))
+    == [("c", ["c", "d", "e"]), ("poem", ["a", "b"])]
+}
+
+test "an exception for a translation also helps the documents that quote the original" {
+  documents = [
+    work("a", "BY", ["poem", "song"]),
+    work("b", "BY", ["poem", "song"]),
+    work("c", "BY", translates: "song"),
+  ]
+  review = of_edition(corpus_of(documents, [work("poem", "NC"), work("song", "CLOSED")]), open)
+  expect review.requests.map(petition => (petition.request.work, petition.documents))
+    == [("song", ["a", "b", "c"]), ("poem", ["a", "b"]), ("song", ["a", "b"])]
+}
