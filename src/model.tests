@@ -229,23 +229,28 @@ fn Model.decision(self, document: Str) -> Decision {
   }
 }
 
-// Gathers the documents' own requests, which the tests below try out. A tie keeps their order.
+// Grants each of the documents' requests by itself, and sees who then has something that they asked
+// for. Two requests are one if granting them comes to the same. A tie keeps their order.
 fn Model.petitions(self, decisions: [Decision]) -> List<Petition> {
-  requests = Set.of(decisions.flat_map(decision => decision.requests))
-  var petitions = List<Petition>()
-  for count in reverse 1..=decisions.size {
-    for request in requests {
-      waiting = decisions.filter(decision => decision.requests.has(request))
-      if waiting.size != count { continue }
-      petitions.push(Petition {
-        request,
-        source: @entry((request.work, false)).map(entry => spelling(entry.source)),
-        documents: waiting.map(decision => decision.document),
-      })
-    }
+  var outcomes = List<Catalog>(), petitions = List<Petition>()
+  for request in decisions.flat_map(decision => decision.requests) {
+    granted = @granting([request])
+    if outcomes.has(granted.given) { continue }
+    outcomes.push(granted.given)
+    helped = decisions.filter(decision => decision.requests.any(each => granted.gives(each)))
+    petitions.push(Petition {
+      request,
+      source: @entry((request.work, false)).map(entry => spelling(entry.source)),
+      documents: helped.map(decision => decision.document),
+    })
   }
 
-  petitions
+  var ranked = List<Petition>()
+  for count in reverse 1..=decisions.size {
+    ranked.append(petitions.filter(petition => petition.documents.size == count))
+  }
+
+  ranked
 }
 
 fn expect_review(model: Model) {
@@ -293,7 +298,8 @@ fn smallest_pieces(requests: [Request]) -> List<Request> {
 }
 
 // Gives each work a private copy of the licenses that it names, and amends those as requested.
-// Whatever was unknown turns out to allow everything, and nothing else changes.
+// A new row in the table is for every work. Whatever was unknown turns out to allow everything, and
+// nothing else changes.
 fn Model.granting(self, requests: [Request]) -> Model {
   everything = @edition.uses + @given.to_translate
   free = License { name: "FREE", permits: everything, needs_attribution: false }
@@ -304,9 +310,8 @@ fn Model.granting(self, requests: [Request]) -> Model {
       licenses.push(License { ..license, name: "{license.name}-{entry.id}" })
     }
 
-    entry.terms = words
-      .map(word => if word is "AND" | "OR" | "(" | ")" { word } else { "{word}-{entry.id}" })
-      .join(" ")
+    entry.terms =
+      words.map(word => if @license(word) is none { word } else { "{word}-{entry.id}" }).join(" ")
   }
 
   for request in requests {
@@ -315,7 +320,7 @@ fn Model.granting(self, requests: [Request]) -> Model {
       :terms => for edit entry in entries {
         if entry.id == request.work and entry.terms == "" { entry.terms = "FREE" }
       }
-      :license_entry(name) => licenses.push(License { ..free, name: "{name}-{request.work}" })
+      :license_entry(name) => licenses.push_unique(License { ..free, name })
       :exception(gap) => for edit license in licenses {
         if license.name == "{gap.license}-{request.work}" {
           license.permits.extend(gap.missing_permissions)
@@ -329,13 +334,34 @@ fn Model.granting(self, requests: [Request]) -> Model {
   Model { given, edition: @edition }
 }
 
+// Whether a model that came from `granting` has all that this request asks for.
+fn Model.gives(self, request: Request) -> Bool {
+  entry = @entry((request.work, false)) else return false
+  match request.ask {
+    :listing => true
+    :terms => entry.terms != ""
+    :license_entry(name) => @license(name) is not none
+    :exception(gap) => {
+      license = @license("{gap.license}-{request.work}") else panic("the work names it")
+      gap.missing_permissions.all(word => license.permits.has(word))
+        and not gap.unmet_obligations.any(word => license.obligations.has(word))
+    }
+  }
+}
+
 fn expect_requests(model: Model, document: Str) {
   pieces = smallest_pieces(decide(Corpus(model.given), model.edition, document).requests)
   granted = model.granting(pieces)
   expect granted.is_whole((document, false))
   expect decide(Corpus(granted.given), model.edition, document).verdict == :admit
-  for at in 0..pieces.size {
-    expect not model.granting(pieces[..at] + pieces[at + 1..]).is_whole((document, false))
+  for at, piece in pieces {
+    // A row can't be withheld from one work and not from another.
+    others = (pieces[..at] + pieces[at + 1..]).filter(
+      other => other.work == piece.work
+        or other.ask is not :license_entry(_)
+        or other.ask != piece.ask
+    )
+    expect not model.granting(others).is_whole((document, false))
   }
 }
 
