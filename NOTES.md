@@ -47,8 +47,11 @@
 - A work with unknown terms gets a request to find them out. They may then turn out not to suit.
   Its other requests suppose that they will, so "NC AND Mystery" asks for an exception to NC too, and
   "NC OR Mystery" doesn't.
-- A license that isn't in the table is requested for each work that names it, though one row settles
-  them all.
+- A document's requests name a missing license for each work that has it, though one row settles them
+  all. An edition's list has that row once, under the first such work.
+- In an edition's list, a request is for each document that has a request which it would settle. So an
+  exception for a translation also counts documents that need less of the same exception. It doesn't
+  count those that asked about another of the work's licenses.
 - The text report quotes an id, a permission or an obligation as JSON does, unless it's one plain word.
   A passage's name is always quoted. Any control character or direction mark that's left is shown as
   U+FFFD. The JSON keeps them.

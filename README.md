@@ -44,8 +44,8 @@ a built-in meaning. Fields in brackets are optional.
   removed wherever the document holds that text. A work as written and the same work in translation
   are two texts, so remove it only from the one that's named.
 - **A document's requests** would together let it in whole, if any unknown terms turn out to suit. An
-  edition's list puts those that help the most documents first. Once one is granted, add it to the
-  table as a license of its own, and put that in the work's terms.
+  edition's list puts those that help the most documents first. Once an exception is granted, add
+  the amended license to the table under a new name, and use that name for it in the work's terms.
 
 ## What's proved
 

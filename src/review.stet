@@ -13,7 +13,8 @@ pub data Review is Json {
   requests: List<Petition>,  // those that help the most documents come first
 }
 
-// A request, whose work it's about if that's known, and the documents that are waiting on it.
+// A request, whose work it's about if that's known, and the documents that it would help: those
+// with a request that it settles.
 pub data Petition { request: Request, source: Text?, documents: List<Text> }
 
 pub fn of_edition(corpus: Corpus, edition: Edition) -> Review {
@@ -41,16 +42,47 @@ fn all_attributions(decisions: [Decision]) -> List<Text> {
 }
 
 fn petitions(corpus: Corpus, decisions: [Decision]) -> List<Petition> {
-  var waiting = Map<Request, List<Text>>()
+  var waiting = Map<Request, Set<Text>>(), listed = Map<Topic, List<Request>>()
   for decision in decisions {
-    for request in decision.requests { waiting.get_or_insert(request, []).push(decision.document) }
+    for request in decision.requests {
+      edit related = listed.get_or_insert(topic_of(request), [])
+      if related.any(other => settles(other, request) and settles(request, other)) { continue }
+      related.push(request)
+      waiting[request] = Set()
+    }
+  }
+
+  for decision in decisions {
+    for request in decision.requests {
+      for granted in listed[topic_of(request)] {
+        if settles(granted, request) { waiting[granted].add(decision.document) }
+      }
+    }
   }
 
   waiting
     .map((request, documents) => Petition {
       request,
       source: corpus.works.get(request.work)?.source,
-      documents,
+      documents: documents.keys(),
     })
     .sorted_by(petition => -petition.documents.size)
+}
+
+// What granting a request would change. A row in the table is for every work that names it.
+type Topic = entry(work: Text) | row(license: Text) | exception(work: Text, license: Text)
+
+fn topic_of(request: Request) -> Topic {
+  match request.ask {
+    :listing | :terms => :entry(request.work)
+    :license_entry(name) => :row(name)
+    :exception(gap) => :exception(request.work, gap.license)
+  }
+}
+
+// Whether granting one request gives all that another on the same topic asks for.
+fn settles(granted: Request, wanted: Request) -> Bool {
+  (:exception(given), :exception(needed)) = (granted.ask, wanted.ask) else return true
+  needed.missing_permissions.all(word => given.missing_permissions.has(word))
+    and needed.unmet_obligations.all(word => given.unmet_obligations.has(word))
 }
