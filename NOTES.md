@@ -13,6 +13,14 @@
 - **How much of a work does an excerpt or a translation hold?** We assume all of it, with everything
   that it quotes, and that a translation translates those quotations too. If it holds less, list that
   part as a work of its own.
+- **Are "Li Wen" and "LI WEN" one source?** We say no, and credit both, since merging two people would
+  lose a credit.
+- **Should ids or passage names that only look alike be refused?** We accept them, so one work can have
+  two passages called "café" whose accents are encoded differently. The report can't show which to remove.
+- **Is permission to cut worth requesting?** We never ask for it, since requests aim to admit a document
+  whole. But if a quotation's owner can't be found, it may be the only way to admit the rest.
+- **Must requests be the fewest possible?** We weigh each `OR` by itself, so for
+  "(A OR D) AND (B OR D) AND (C OR D)" we may ask about A, B and C where D alone would do.
 
 ## Rules that must always hold
 1. A text with unknown terms is never admitted, as a document, as a passage, or as the original of a
@@ -42,8 +50,6 @@
   don't suit. Only if there's none does it name the nearest that may not be cut. It says if that text
   is in translation, since the work may be fine as written.
 - Among alternatives, a request is for the one with the fewest permissions and waivers to ask for.
-  Each `OR` is weighed by itself, so with several of them the total may not be the least possible.
-- Permission to cut is never requested, since requests aim to leave nothing to cut.
 - A work with unknown terms gets a request to find them out. They may then turn out not to suit.
   Its other requests suppose that they will, so "NC AND Mystery" asks for an exception to NC too, and
   "NC OR Mystery" doesn't.

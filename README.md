@@ -74,13 +74,15 @@ The proofs cover every catalog and edition, whenever the library returns an answ
   refused are tested. The parser is tried on every run of up to seven words from a set of six.
 - **Granting.** The proof about requests supposes that an exception amends one license for one work,
   and that whatever was unknown allows everything and holds no further texts. Tests amend generated
-  catalogs in that way, and decide again. That no request is repeated, and that the alternative with
+  catalogs in that way, and decide again. The proof counts a missing license once for each work that
+  names it, though one row settles them all. That no request is repeated, and that the alternative with
   the least to ask is the one that's requested, are only tested.
-- **Reasons and orders.** The reason for an exclusion or a removal, the order of a decision's lists
-  and of an edition's sources, and an edition's list of requests are compared with a plain model. The
+- **Reasons and orders.** Which text a reason blames and for what, the order of a decision's lists and
+  of an edition's sources, and an edition's list of requests are compared with a plain model. The
   generated catalogs vary the table, the editions, `to_translate`, `to_cut` and nested terms.
 - **Printing.** What the report's lines say, which document they're under, and that there are no
-  others are tested, by reading generated reports back. The JSON and the command are only tested.
+  others are tested, by reading generated reports back, with odd names too. The JSON, the command and
+  calling the library from another project are only tested.
 - **That an answer always comes,** with no crash, is tested. A script runs 100,000 documents, and
   translations and excerpts that are tens of thousands deep.
 
@@ -88,4 +90,6 @@ That no name is blank, and that an edition has some uses, are checked at run tim
 or built.
 
 100,000 documents with two excerpts each take about a second and 250 MB for an edition. Each decision
-lists all that its document holds, so the cost grows with the total of those lists.
+goes through all that its document holds, even what's removed, so the cost grows with the total of
+those. A chain of 2,000 documents that each quote the next takes 2 seconds and 630 MB, and one that's
+twice as long takes four times as much.
