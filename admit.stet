@@ -3,6 +3,7 @@ pub module
 
 import json
 import ./src/admission
+import ./src/answers
 import ./src/catalog
 import ./src/clearance
 import ./src/contents
@@ -19,12 +20,16 @@ pub type License = catalog.License
 pub type Edition = catalog.Edition
 pub type Entry = catalog.Entry
 pub type Excerpt = catalog.Excerpt
+pub type Answer = catalog.Answer
+pub type Outcome = catalog.Outcome
 pub type Name = catalog.Name
 pub type Uses = catalog.Uses
 
 // The same, once `Corpus(catalog)` has checked it.
 pub type Corpus = corpus.Corpus
 pub type Invalid = corpus.Invalid
+pub type Fault = answers.Fault
+pub type Flaw = answers.Flaw
 pub type Work = corpus.Work
 pub type Terms = terms.Terms
 

@@ -19,6 +19,7 @@ pub data Catalog is Json {
   editions: List<Edition>,
   documents: List<Entry>,         // the candidates for each edition
   other_works: List<Entry> = [],  // works that are only quoted or translated
+  answers: List<Answer> = [],
 }
 
 pub data License is Json {
@@ -44,6 +45,26 @@ pub data Entry is Json {
 
 // A named passage that's taken from another work.
 pub data Excerpt is Json { passage: Name, from: Name }
+
+// What an owner said about amending one license of one work.
+pub data Answer {
+  ref: Name,  // the curators' name for the letter, which several answers may share
+  work: Text,
+  license: Text,
+  outcome: Outcome,
+  permissions: List<Text> = [],
+  waivers: List<Text> = [],      // of obligations
+  editions: List<Text>? = none,  // none means all of them
+}
+
+// A null isn't taken for a missing list, since that would open a grant to every edition.
+Answer is Json { null_is_none = false }
+
+pub type Outcome = granted | refused
+
+pub fn Answer.applies_in(self, edition: Edition) -> Bool {
+  if @editions is some(named) { named.has(edition.name) } else { true }
+}
 
 // A misspelled field is refused, since skipping "excerpt" would hide the passages that it lists.
 pub fn read(source: [u8]) -> Catalog fails json.Error { json.decode_strict<Catalog>(source) }

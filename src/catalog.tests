@@ -45,3 +45,24 @@ test "a source that shows nothing is refused, as a blank one is" {
   unseen = each("\u{200b}", "\u{feff}", " \u{200f} ")
   expect read(smallest.replace("Ann", unseen)) fails json.Error { path: "documents[0].source", .. }
 }
+
+const answer = `{"ref": "L-1", "work": "a", "license": "L", "outcome": "granted", "waivers": ["w"]}`
+
+fn with_answer(written: Str) -> Text {
+  smallest.replace(`"documents"`, `"answers": [` + written + `], "documents"`)
+}
+
+expect read(with_answer(answer)).answers
+  == [Answer { ref: "L-1", work: "a", license: "L", outcome: :granted, waivers: ["w"] }]
+
+test "an answer needs a ref and an outcome, and a slip can't open it to every edition" {
+  written = each(
+    answer.replace("L-1", " "),
+    answer.replace("granted", "maybe"),
+    answer.replace(`"outcome": "granted", `, ""),
+    answer.replace(`"waivers"`, `"editions": null, "waivers"`),
+    answer.replace(`"waivers"`, `"edition": ["open"], "waivers"`),
+  )
+
+  expect read(with_answer(written)) fails json.Error { .. }
+}

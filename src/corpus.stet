@@ -1,7 +1,8 @@
 // A catalog that has been checked and indexed.
 import graph
 import unicode
-import ./catalog { Catalog, Edition, Entry, Excerpt, License }
+import ./answers { Fault }
+import ./catalog { Answer, Catalog, Edition, Entry, Excerpt, License }
 import ./terms { Terms }
 
 pub type Corpus {
@@ -11,6 +12,7 @@ pub type Corpus {
   pub readonly editions: List<Edition>,
   pub readonly documents: List<Text>,
   pub readonly works: Map<Text, Work>,
+  pub readonly answers: Map<Text, List<Answer>>,  // by work
 }
   claim every name, license in @licenses { license.name == name }
 
@@ -36,6 +38,7 @@ pub type Invalid =
   | repeated_passage(work: Text, passage: Text)
   | bad_terms(work: Text, reason: Text)
   | translation_cycle(List<Text>)
+  | bad_answers(List<Fault>)
 
 Invalid is Shown {
   fn text(self) -> Text {
@@ -48,6 +51,7 @@ Invalid is Shown {
       :repeated_passage(work, passage) => "\"{work}\" has two passages called \"{passage}\""
       :bad_terms(work, reason) => "the terms of \"{work}\" can't be read: {reason}"
       :translation_cycle(works) => "a work can't be a translation of itself: {works.join(", ")}"
+      :bad_answers(faults) => faults.map(fault => fault.text()).join("; ")
     }
   }
 }
@@ -60,6 +64,16 @@ pub spec fn Corpus.is_read_from(self, given: Catalog) -> Bool {
     and @to_cut == given.to_cut
     and @editions == given.editions
     and @documents == given.documents.map(entry => entry.id)
+    and has_answers(@answers, given.answers)
+}
+
+pub spec fn has_answers(by_work: Map<Text, List<Answer>>, listed: [Answer]) -> Bool {
+  (every answer in listed {
+    by_work.get(answer.work) is some(group) and group.has(answer)
+  })
+    and every id, group in by_work {
+      every answer in group { answer.work == id and listed.has(answer) }
+    }
 }
 
 pub spec fn has_licenses(licenses: Map<Text, License>, listed: [License]) -> Bool {
@@ -97,6 +111,8 @@ pub fn Corpus.new(given: Catalog) -> Corpus fails Invalid {
   }
 
   if translation_cycle(works) is some(cycle) { fail :translation_cycle(cycle) }
+  faults = answers.faults_in(given, licenses, works)
+  if faults.size > 0 { fail :bad_answers(faults) }
 
   Corpus {
     licenses,
@@ -105,7 +121,14 @@ pub fn Corpus.new(given: Catalog) -> Corpus fails Invalid {
     editions: given.editions,
     documents: given.documents.map(entry => entry.id),
     works,
+    answers: given.answers.group_by(answer => answer.work),
   }
+}
+
+// Returns the answers about a work, in the catalog's order.
+pub fn Corpus.answers_about(self, id: Str) -> [Answer] {
+  group = @answers.get(id) else return []
+  group
 }
 
 fn index_licenses(listed: [License]) -> Map<Text, License> fails Invalid {

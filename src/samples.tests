@@ -1,5 +1,5 @@
 // A small license table and some shorthand, which the other tests share.
-import ./catalog { Catalog, Edition, Entry, Excerpt, License }
+import ./catalog { Answer, Catalog, Edition, Entry, Excerpt, License }
 import ./corpus { Corpus }
 
 pub const open = Edition { name: "open", uses: ["share", "sell"] }
@@ -37,6 +37,10 @@ pub fn catalog_of(documents: [Entry], other_works: [Entry] = []) -> Catalog {
   }
 }
 
+pub fn answered(documents: [Entry], answers: [Answer]) -> Corpus {
+  Corpus(Catalog { ..catalog_of(documents), answers })
+}
+
 pub fn corpus_of(documents: [Entry], other_works: [Entry] = []) -> Corpus {
   Corpus(catalog_of(documents, other_works))
 }
@@ -51,3 +55,13 @@ pub fn work(id: Str, terms: Str, quotes: [Str] = [], translates: Str? = none) ->
     excerpts: quotes.map(from => Excerpt { passage: "from {from}", from }),
   }
 }
+
+pub fn grant(ref: Str, id: Str, license: Str, permit: [Text], waive: [Text] = []) -> Answer {
+  Answer { ref, work: id, license, outcome: :granted, permissions: permit, waivers: waive }
+}
+
+pub fn refusal(ref: Str, id: Str, license: Str, permit: [Text], waive: [Text] = []) -> Answer {
+  Answer { ..grant(ref, id, license, permit, waive), outcome: :refused }
+}
+
+pub fn only_in(editions: [Text], answer: Answer) -> Answer { Answer { ..answer, editions } }

@@ -1,0 +1,103 @@
+// Checks the owners' answers against the rest of the catalog, and against each other.
+import ./catalog { Answer, Catalog, Edition, License, Outcome }
+import ./corpus { Work }
+
+pub data Fault { ref: Text, flaw: Flaw }
+
+pub type Flaw =
+  | unlisted_work(Text)
+  | unlisted_edition(Text)
+  | no_editions
+  | unlisted_license(Text)
+  | license_not_in_terms(work: Text, license: Text)
+  | about_nothing
+  | contradicts(ref: Text, word: Text, edition: Text)
+
+pub fn Fault.text(self) -> Text {
+  flaw = match @flaw {
+    :unlisted_work(id) => "names the work \"{id}\", which isn't listed"
+    :unlisted_edition(name) => "names the edition \"{name}\", which isn't listed"
+    :no_editions => "has an empty list of editions"
+    :unlisted_license(name) => "names the license \"{name}\", which isn't in the table"
+    :license_not_in_terms(id, name) =>
+      "names the license \"{name}\", which isn't in the terms of \"{id}\""
+    :about_nothing => "has neither a permission nor a waiver"
+    :contradicts(other, word, edition) =>
+      "contradicts \"{other}\" about \"{word}\" in the edition \"{edition}\""
+  }
+
+  "the answer \"{@ref}\" {flaw}"
+}
+
+// Returns the first flaw of each answer that has one.
+pub fn faults_in(
+  given: Catalog,
+  licenses: Map<Text, License>,
+  works: Map<Text, Work>,
+) -> List<Fault> {
+  var first_refs = Map<(Point, Outcome), Text>()
+  for answer in given.answers {
+    for point in points_of(answer, given.editions) {
+      _ = first_refs.get_or_insert((point, answer.outcome), answer.ref)
+    }
+  }
+
+  given.answers.filter_map(answer => {
+    flaw = own_flaw(answer, given.editions, licenses, works)
+      else contradiction(answer, given.editions, first_refs)
+    Fault { ref: answer.ref, flaw: try flaw }
+  })
+}
+
+fn own_flaw(
+  answer: Answer,
+  editions: [Edition],
+  licenses: Map<Text, License>,
+  works: Map<Text, Work>,
+) -> Flaw? {
+  work = works.get(answer.work) else return :unlisted_work(answer.work)
+  if answer.editions is some(named) {
+    if named.is_empty() { return :no_editions }
+    for name in named {
+      if not editions.any(edition => edition.name == name) { return :unlisted_edition(name) }
+    }
+  }
+
+  if not licenses.has(answer.license) { return :unlisted_license(answer.license) }
+  if not (work.terms is some(terms) and terms.names().has(answer.license)) {
+    return :license_not_in_terms(answer.work, answer.license)
+  }
+
+  if answer.permissions.is_empty() and answer.waivers.is_empty() { :about_nothing } else { none }
+}
+
+// One thing that an answer grants or refuses, in one edition.
+data Point { work: Text, license: Text, edition: Text, word: Text, is_waiver: Bool }
+
+fn points_of(answer: Answer, editions: [Edition]) -> List<Point> {
+  words = answer.permissions.map(word => (word, false)) + answer.waivers.map(word => (word, true))
+  editions.filter(edition => answer.applies_in(edition)).flat_map(edition => {
+    words.map(((word, is_waiver)) => Point {
+      work: answer.work,
+      license: answer.license,
+      edition: edition.name,
+      word,
+      is_waiver,
+    })
+  })
+}
+
+fn contradiction(
+  answer: Answer,
+  editions: [Edition],
+  first_refs: Map<(Point, Outcome), Text>,
+) -> Flaw? {
+  opposite: Outcome = if answer.outcome is :granted { :refused } else { :granted }
+  for point in points_of(answer, editions) {
+    if first_refs.get((point, opposite)) is some(other) {
+      return :contradicts(other, point.word, point.edition)
+    }
+  }
+
+  none
+}

@@ -1,0 +1,75 @@
+import ./samples { answered, grant, only_in, refusal, work }
+
+fn faults(answers: [Answer]) -> List<Fault> {
+  works = [work("a", "NC OR SA"), work("b", "NC OR Mystery"), work("unstated", "")]
+  _ = answered(works, answers) catch e {
+    :bad_answers(found) = e else panic("only the answers are wrong")
+    return found
+  }
+
+  []
+}
+
+fn flaws(answer: Answer) -> List<Flaw> { faults([answer]).map(fault => fault.flaw) }
+
+test "an answer has to name a listed work, and listed editions if it names any" {
+  sell = grant("L", "a", "NC", ["sell"])
+  expect flaws(each(sell, only_in(["academic", "open"], sell))) == []
+  expect flaws(Answer { ..sell, work: "lost" }) == [:unlisted_work("lost")]
+  expect flaws(only_in(["open", "gold"], sell)) == [:unlisted_edition("gold")]
+  expect flaws(only_in([], sell)) == [:no_editions]
+}
+
+test "an answer's license has to be both in the table and in the work's terms" {
+  expect flaws(grant("L", "b", "NC", ["sell"])) == []
+  expect flaws(grant("L", "b", "Mystery", ["sell"])) == [:unlisted_license("Mystery")]
+  expect flaws(refusal("L", "b", "SA", ["sell"])) == [:license_not_in_terms("b", "SA")]
+  expect flaws(grant("L", "unstated", "NC", ["sell"])) == [:license_not_in_terms("unstated", "NC")]
+}
+
+test "an answer has to be about a permission or a waiver" {
+  expect flaws(each(grant("L", "a", "SA", []), refusal("L", "a", "SA", []))) == [:about_nothing]
+  expect flaws(grant("L", "a", "SA", [], ["share-alike"])) == []
+}
+
+test "nothing may be both granted and refused in one edition" {
+  yes = grant("yes", "a", "SA", ["sell"], ["share-alike"])
+  no = each(
+    refusal("no", "a", "SA", ["cut", "sell"]),
+    refusal("no", "a", "SA", [], ["share-alike"]),
+  )
+  both = [each(yes, only_in(["open", "academic"], yes)), each(no, only_in(["academic"], no))]
+  expect faults(both).map(fault => fault.ref) == ["yes", "no"]
+  expect faults(both.reversed()).map(fault => fault.ref) == ["no", "yes"]
+}
+
+test "answers don't contradict each other if they're about different things" {
+  yes = only_in(["open"], grant("L", "a", "NC", ["sell"]))
+  other = each(
+    yes,
+    refusal("L", "b", "NC", ["sell"]),
+    refusal("L", "a", "SA", ["sell"]),
+    refusal("L", "a", "NC", ["cut"]),
+    refusal("L", "a", "NC", [], ["sell"]),
+    only_in(["academic"], refusal("L", "a", "NC", ["sell"])),
+  )
+
+  expect faults([yes, other]) == []
+}
+
+test "every answer at fault is named, and no other" {
+  found = faults([
+    grant("L-1", "a", "NC", ["sell"]),
+    grant("L-2", "b", "NC", ["sell"]),
+    grant("L-3", "lost", "NC", ["sell"]),
+    refusal("L-4", "a", "NC", ["sell"]),
+    only_in(["academic"], grant("L-5", "a", "NC", ["sell"])),
+  ])
+
+  expect found.map(fault => fault.text()) == [
+    `the answer "L-1" contradicts "L-4" about "sell" in the edition "open"`,
+    `the answer "L-3" names the work "lost", which isn't listed`,
+    `the answer "L-4" contradicts "L-1" about "sell" in the edition "open"`,
+    `the answer "L-5" contradicts "L-4" about "sell" in the edition "academic"`,
+  ]
+}
