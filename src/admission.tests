@@ -1,5 +1,5 @@
 import ./catalog { Entry }
-import ./samples { academic, corpus_of, open, work }
+import ./samples { academic, answered, corpus_of, grant, only_in, open, work }
 
 // Decides about the first of these works.
 fn decision(works: [Entry], edition: Edition = open) -> Decision {
@@ -77,4 +77,20 @@ test "a source is credited once, even if it was pasted with an invisible mark" {
   ]
 
   expect decision(works).attributions == ["Li Wen"]
+}
+
+test "a grant doesn't reach its work's original, or what it quotes" {
+  works = [work("a", "NC", ["b"]), work("b", "NC"), work("c", "NC", translates: "b")]
+  corpus = answered(works, [grant("L", "a", "NC", ["sell"]), grant("L", "c", "NC", ["sell"])])
+  expect decide(corpus, open, "a").verdict.removals().map(removal => removal.passage) == ["from b"]
+  expect decide(corpus, open, "c").verdict
+    == :exclude(Reason { work: "b", is_translated: true, problem: :unsuitable_terms })
+}
+
+test "a grant for every edition also applies in one that the catalog doesn't list" {
+  shop = Edition { name: "shop", uses: ["sell"] }
+  sell = grant("L", "a", "NC", ["sell"])
+  expect decide(answered([work("a", "NC")], [sell]), shop, "a").verdict == :admit
+  expect decide(answered([work("a", "NC")], [only_in(["open"], sell)]), shop, "a").verdict
+    is :exclude(_)
 }

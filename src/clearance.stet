@@ -1,5 +1,5 @@
 // Whether one work's own terms suit an edition, leaving aside the works that it contains.
-import ./catalog { Edition, License }
+import ./catalog { Answer, Edition, License, Outcome }
 import ./corpus { Corpus }
 import ./terms { Terms, more_is_enough, only_named_matter }
 
@@ -20,12 +20,31 @@ pub spec fn has_known_terms(corpus: Corpus, id: Str) -> Bool {
   }
 }
 
-pub spec fn Clearance.suits(self, license: License, changes: Changes) -> Bool {
-  (every use in @edition.uses { license.permits.has(use) })
+// The answer is about this license, applies in this edition, and has this outcome.
+pub fn Clearance.heeds(self, answer: Answer, license: Str, outcome: Outcome) -> Bool {
+  answer.license == license and answer.outcome == outcome and answer.applies_in(@edition)
+}
+
+// The license permits this use of the work, by itself or by a grant.
+pub spec fn Clearance.permits(self, id: Str, license: License, use: Str) -> Bool {
+  license.permits.has(use) or any answer in @corpus.answers_about(id) {
+    @heeds(answer, license.name, :granted) and answer.permissions.has(use)
+  }
+}
+
+// The edition meets this obligation, or a grant waives it for the work.
+pub spec fn Clearance.settles(self, id: Str, license: License, obligation: Str) -> Bool {
+  @edition.accepts.has(obligation) or any answer in @corpus.answers_about(id) {
+    @heeds(answer, license.name, :granted) and answer.waivers.has(obligation)
+  }
+}
+
+pub spec fn Clearance.suits(self, id: Str, license: License, changes: Changes) -> Bool {
+  (every use in @edition.uses { @permits(id, license, use) })
     and (not changes.is_translated
-      or every use in @corpus.to_translate { license.permits.has(use) })
-    and (not changes.is_cut or every use in @corpus.to_cut { license.permits.has(use) })
-    and every obligation in license.obligations { @edition.accepts.has(obligation) }
+      or every use in @corpus.to_translate { @permits(id, license, use) })
+    and (not changes.is_cut or every use in @corpus.to_cut { @permits(id, license, use) })
+    and every obligation in license.obligations { @settles(id, license, obligation) }
 }
 
 // These licenses meet the work's terms, and every one of them suits the edition.
@@ -37,14 +56,14 @@ pub spec fn Clearance.clears(self, id: Str, changes: Changes, licenses: [Text]) 
     and every name in licenses {
       terms.mentions(name)
         and @corpus.licenses.get(name) is some(license)
-        and @suits(license, changes)
+        and @suits(id, license, changes)
     }
 }
 
-// The names of all the licenses in the table that suit the edition.
-pub spec fn Clearance.suitable(self, changes: Changes) -> [Text] {
+// The names of all the licenses in the table that suit the edition, for this work.
+pub spec fn Clearance.suitable(self, id: Str, changes: Changes) -> [Text] {
   @corpus.licenses.keys().filter(name => {
-    @corpus.licenses.get(name) is some(license) and @suits(license, changes)
+    @corpus.licenses.get(name) is some(license) and @suits(id, license, changes)
   })
 }
 
@@ -53,7 +72,7 @@ pub spec fn Clearance.is_first_choice(self, id: Str, changes: Changes, licenses:
   opaque
 
   @corpus.works.get(id) is some(work) and work.terms is some(terms) and every name: Text {
-    licenses.has(name) == terms.prefers(@suitable(changes), name)
+    licenses.has(name) == terms.prefers(@suitable(id, changes), name)
   }
 }
 
@@ -72,20 +91,31 @@ pub spec fn Clearance.needs(self, use: Str, changes: Changes) -> Bool {
     or changes.is_cut and @corpus.to_cut.has(use)
 }
 
-// The gap lists all that the license lacks, and nothing else.
-pub spec fn Clearance.is_gap(self, gap: Gap, license: License, changes: Changes) -> Bool {
+// The gap lists all that the license lacks for this work, counting grants, and nothing else.
+pub spec fn Clearance.is_gap(self, gap: Gap, id: Str, license: License, changes: Changes) -> Bool {
   gap.license == license.name and every word: Text {
-    gap.missing_permissions.has(word) == (@needs(word, changes) and not license.permits.has(word))
+    gap.missing_permissions.has(word) == (@needs(word, changes) and not @permits(id, license, word))
       and gap.unmet_obligations.has(word)
-        == (license.obligations.has(word) and not @edition.accepts.has(word))
+        == (license.obligations.has(word) and not @settles(id, license, word))
   }
 }
 
-pub fn Clearance.gap(self, license: License, changes: Changes) -> Gap {
-  claim @is_gap(result, license, changes)
+pub fn Clearance.gap(self, id: Str, license: License, changes: Changes) -> Gap {
+  claim @is_gap(result, id, license, changes)
   claim (result.missing_permissions.is_empty() and result.unmet_obligations.is_empty())
-    == @suits(license, changes)
+    == @suits(id, license, changes)
 
+  var gap = @gap_without_grants(license, changes)
+  for answer in @corpus.answers_about(id) {
+    if not @heeds(answer, license.name, :granted) { continue }
+    gap.missing_permissions.retain(use => not answer.permissions.has(use))
+    gap.unmet_obligations.retain(obligation => not answer.waivers.has(obligation))
+  }
+
+  gap
+}
+
+fn Clearance.gap_without_grants(self, license: License, changes: Changes) -> Gap {
   var needed: List<Text> = copy @edition.uses
   if changes.is_translated { needed.extend(@corpus.to_translate) }
   if changes.is_cut { needed.extend(@corpus.to_cut) }
@@ -121,13 +151,13 @@ pub fn Clearance.licenses_for(self, id: Str, changes: Changes) -> List<Text>? {
   }
 
   terms = try known_terms(@corpus, id)
-  usable = terms.names().filter(name => @gap(@corpus.licenses[name], changes).size() == 0)
+  usable = terms.names().filter(name => @gap(id, @corpus.licenses[name], changes).size() == 0)
   prove every licenses: List<Text> {
     if @clears(id, changes, licenses) { terms.is_met_by(usable) }
   } by {
     more_is_enough(terms, licenses, usable)
   }
 
-  proof only_named_matter(terms, usable, @suitable(changes))
+  proof only_named_matter(terms, usable, @suitable(id, changes))
   terms.choose(usable)
 }

@@ -1,4 +1,4 @@
-import ./samples { academic, corpus_of, open, work }
+import ./samples { academic, answered, corpus_of, grant, only_in, open, refusal, work }
 
 fn chosen(terms: Str, edition: Edition, changes: Changes = Changes {}) -> List<Text>? {
   corpus = corpus_of([work("a", terms)])
@@ -33,3 +33,34 @@ test "unknown terms suit no edition" {
   corpus = corpus_of([])
   expect Clearance { corpus, edition: open }.licenses_for("unlisted", Changes {}) is none
 }
+
+fn chosen_after(answers: [Answer], terms: Str, changes: Changes = Changes {}) -> List<Text>? {
+  corpus = answered([work("a", terms), work("b", terms)], answers)
+  Clearance { corpus, edition: open }.licenses_for("a", changes)
+}
+
+test "a grant helps only the work, license and editions that it names" {
+  sell = grant("L", "a", "NC", ["sell"])
+  expect chosen_after([each(sell, only_in(["open"], sell))], "CLOSED OR NC OR BY") == ["NC"]
+
+  other = each(
+    grant("L", "b", "NC", ["sell"]),
+    grant("L", "a", "CLOSED", ["sell"]),
+    grant("L", "a", "NC", [], ["sell"]),
+    only_in(["academic"], sell),
+    refusal("L", "a", "NC", ["sell"]),
+  )
+
+  expect chosen_after([other], "CLOSED OR NC OR BY") == ["BY"]
+}
+
+test "grants add up, and may supply what translating or cutting takes" {
+  grants = [grant("L", "a", "ND", ["translate"]), grant("M", "a", "ND", ["cut"])]
+  both = Changes { is_translated: true, is_cut: true }
+  expect chosen_after(grants, "ND", both) == ["ND"]
+  expect chosen_after([grants[each(0, 1)]], "ND", both) is none
+}
+
+expect chosen_after([grant("L", "a", "SA", [], ["share-alike"])], "SA") == ["SA"]
+expect chosen_after([grant("L", "a", "NC", ["sell"])], "NC OR Mystery") is none
+expect chosen_after([refusal("L", "a", "BY", ["sell"])], "BY") == ["BY"]

@@ -1,7 +1,7 @@
-// Small random catalogs, in which the table, the editions, the terms and the links all vary. They
-// use few words, so that those often overlap.
+// Small random catalogs, in which the table, the editions, the terms, the links and the answers
+// all vary. They use few words, so that those often overlap.
 import random { Rng }
-import ./catalog { Catalog, Edition, Entry, Excerpt, License }
+import ./catalog { Answer, Catalog, Edition, Entry, Excerpt, License }
 import ./corpus { Corpus }
 import ./review
 
@@ -10,6 +10,8 @@ const obligations: List<Text> = ["share-alike", "register"]
 const license_names: List<Text> = ["K", "L", "M", "N", "P"]
 const ids: List<Text> = ["a", "b", "c", "d", "e", "f"]
 const sources: List<Text> = ["Ann", "Bo Lee", " Bo  Lee", "Cy", "Di", "Ed"]
+const edition_names: List<Text> = ["first", "second"]
+const refs: List<Text> = ["R1", "R2", "R3", "R4"]
 
 // Each seed gives many catalogs, so a test can try more of them than it's given seeds.
 pub fn any_catalog(seed: u64, number: Int) -> Catalog {
@@ -29,12 +31,17 @@ pub fn any_catalog(seed: u64, number: Int) -> Catalog {
   }
 
   var editions = List<Edition>()
-  for name in ["first", "second"] {
+  for name in edition_names {
     editions.push(Edition {
       name,
       uses: [one_of(edit rng, permissions)] + some_of(edit rng, permissions, 0.15),
       accepts: some_of(edit rng, obligations, 0.5),
     })
+  }
+
+  var answers = List<Answer>()
+  if rng.chance(0.7) {
+    for _ in 0..rng.below(20) { answers.push(any_answer(edit rng, entries) else continue) }
   }
 
   Catalog {
@@ -44,7 +51,27 @@ pub fn any_catalog(seed: u64, number: Int) -> Catalog {
     editions,
     documents: entries[..4],
     other_works: entries[4..],
+    answers,
   }
+}
+
+// Returns none if what it draws would make the catalog invalid.
+fn any_answer(edit rng: Rng, entries: [Entry]) -> Answer? {
+  entry = entries[rng.below(entries.size)]
+  terms = try entry.terms
+  named = license_names.filter(name => terms.replace("AND", "").contains(name))
+  if named.is_empty() { return none }
+  answer = Answer {
+    ref: one_of(edit rng, refs),
+    work: entry.id,
+    license: one_of(edit rng, named),
+    outcome: :granted,
+    permissions: some_of(edit rng, permissions, 0.4),
+    waivers: some_of(edit rng, obligations, 0.3),
+    editions: if rng.chance(0.3) { [one_of(edit rng, edition_names)] } else { none },
+  }
+
+  if answer.permissions.is_empty() and answer.waivers.is_empty() { none } else { answer }
 }
 
 fn any_entry(edit rng: Rng, at: Int) -> Entry {
@@ -94,7 +121,7 @@ const oddities: List<Text> = [
   " from ", ", since ", " and waive ", "é",
 ]
 
-// The same catalog, with oddities around each id, passage, permission and obligation.
+// The same catalog, with oddities around each id, passage, ref, permission and obligation.
 pub fn with_odd_names(take given: Catalog, seed: u64) -> Catalog {
   var renamed = given
   for edit license in renamed.licenses {
@@ -105,6 +132,13 @@ pub fn with_odd_names(take given: Catalog, seed: u64) -> Catalog {
   for edit edition in renamed.editions {
     edition.uses = odd_names(edition.uses, seed)
     edition.accepts = odd_names(edition.accepts, seed)
+  }
+
+  for edit answer in renamed.answers {
+    answer.ref = odd_name(answer.ref, seed)
+    answer.work = odd_name(answer.work, seed)
+    answer.permissions = odd_names(answer.permissions, seed)
+    answer.waivers = odd_names(answer.waivers, seed)
   }
 
   Catalog {

@@ -1,7 +1,7 @@
 // Compares reviews of small generated corpora with a slow, plain model, which calls none of the
 // library's code. Requests are tried out by granting them.
 import ./admission { Decision, Removal, decide }
-import ./catalog { Catalog, Edition, Entry, Excerpt, License }
+import ./catalog { Answer, Catalog, Edition, Entry, Excerpt, License, Outcome }
 import ./clearance { Gap }
 import ./contents { Version }
 import ./corpus { Corpus }
@@ -112,14 +112,43 @@ fn Model.options(self, part: Part) -> List<List<Text>>? {
   if options.any(option => option.any(name => @license(name) is none)) { none } else { options }
 }
 
-// Counts the permissions and waivers that it would take to publish a part under this license.
-fn Model.shortfall(self, name: Str, part: Part, is_cut: Bool) -> Int {
+// The answers about a part's work that apply in this edition.
+fn Model.answers(self, part: Part, outcome: Outcome) -> List<Answer> {
+  @given.answers.filter(answer => {
+    editions = answer.editions else [@edition.name]
+    answer.work == part.0 and answer.outcome == outcome and editions.has(@edition.name)
+  })
+}
+
+// What it would take to publish a part under this license, if there were no grants.
+fn Model.lacks(self, name: Str, part: Part, is_cut: Bool) -> List<Text> {
   license = @license(name) else panic("the terms are known")
   var needed = Set.of(@edition.uses)
   if part.1 { needed.extend(@given.to_translate) }
   if is_cut { needed.extend(@given.to_cut) }
-  needed.count(use => not license.permits.has(use))
-    + license.obligations.count(obligation => not @edition.accepts.has(obligation))
+  points(
+    name,
+    needed.keys().filter(use => not license.permits.has(use)),
+    license.obligations.filter(obligation => not @edition.accepts.has(obligation)),
+  )
+}
+
+fn points(license: Str, permissions: [Text], waivers: [Text]) -> List<Text> {
+  permissions.map(word => "{license} permit {word}") + waivers.map(word => "{license} waive {word}")
+}
+
+fn points_of(answer: Answer) -> List<Text> {
+  points(answer.license, answer.permissions, answer.waivers)
+}
+
+// The permissions and waivers that it would still take.
+fn Model.missing(self, name: Str, part: Part, is_cut: Bool) -> List<Text> {
+  granted = @answers(part, :granted).flat_map(points_of)
+  @lacks(name, part, is_cut).filter(point => not granted.has(point))
+}
+
+fn Model.shortfall(self, name: Str, part: Part, is_cut: Bool) -> Int {
+  @missing(name, part, is_cut).size
 }
 
 fn Model.choice(self, part: Part, is_cut: Bool) -> List<Text>? {
@@ -274,7 +303,7 @@ test "a review matches the model" (sketches: [Sketch; 4], is_open: Bool) {
 }
 
 test "a review matches the model, whatever the table and the terms" (seed: u64) {
-  given = any_catalog(seed, each(0..10))
+  given = any_catalog(seed, each(0..20))
   for edition in given.editions { expect_review(Model { given, edition }) }
 }
 
@@ -330,7 +359,9 @@ fn Model.granting(self, requests: [Request]) -> Model {
     }
   }
 
-  given = Catalog { ..@given, licenses, documents: entries, other_works: [] }
+  answers =
+    @given.answers.map(answer => Answer { ..answer, license: "{answer.license}-{answer.work}" })
+  given = Catalog { ..@given, licenses, documents: entries, other_works: [], answers }
   Model { given, edition: @edition }
 }
 
@@ -371,13 +402,13 @@ test "a document's requests are enough, and each is needed" (sketches: [Sketch; 
 }
 
 test "requests are enough and needed, whatever the table and the terms" (seed: u64) {
-  given = any_catalog(seed, each(0..10))
+  given = any_catalog(seed, each(0..20))
   expect_requests(Model { given, edition: given.editions[0] }, given.documents[0].id)
 }
 
 // Each OR is weighed by itself, which is only sure to be best if no license is named twice.
 test "a work's requests ask for as little as any of its options would" (seed: u64) {
-  given = any_catalog(seed, each(0..10))
+  given = any_catalog(seed, each(0..20))
   model = Model { given, edition: given.editions[0] }
   for entry in given.documents {
     names = words_of(entry.terms else "").filter(word => model.license(word) is not none)
@@ -389,6 +420,7 @@ test "a work's requests ask for as little as any of its options would" (seed: u6
       ..given,
       documents: [Entry { ..entry, translation_of: none, excerpts: [] }],
       other_works: [],
+      answers: given.answers.filter(answer => answer.work == entry.id),
     })
 
     expect smallest_pieces(decide(alone, model.edition, entry.id).requests).size

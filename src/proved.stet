@@ -1,6 +1,6 @@
 // The harm that a decision must never do, worded from a reader's side and not from the rules'.
 import ./admission { Removal, decide, names }
-import ./catalog { Catalog, Edition, Entry, License }
+import ./catalog { Answer, Catalog, Edition, Entry, License }
 import ./clearance { Clearance, has_known_terms }
 import ./contents { Version, translates }
 import ./corpus { Corpus }
@@ -23,14 +23,15 @@ spec fn is_left_in(corpus: Corpus, document: Str, removals: [Removal], route: [V
   }
 }
 
-// The work's terms are met by licenses that each permit all that the edition does with it.
+// The work's terms are met by licenses that each permit all that the edition does with it, by
+// themselves or by a grant.
 spec fn permits_uses(corpus: Corpus, edition: Edition, id: Str, licenses: [Text]) -> Bool {
   corpus.works.get(id) is some(work)
     and work.terms is some(terms)
     and terms.is_met_by(licenses)
     and every name in licenses {
       corpus.licenses.get(name) is some(license)
-        and every use in edition.uses { license.permits.has(use) }
+        and every use in edition.uses { Clearance { corpus, edition }.permits(id, license, use) }
     }
 }
 
@@ -120,11 +121,29 @@ spec fn is_listed_route(
   }
 }
 
+// The answer is a yes, and names this work, this license, and either this edition or no edition.
+spec fn is_grant_for(answer: Answer, edition: Edition, row: License, kept: Retained) -> Bool {
+  answer.outcome is :granted
+    and answer.work == kept.text.work
+    and answer.license == row.name
+    and (answer.editions is not some(named) or named.has(edition.name))
+}
+
 spec fn row_allows(given: Catalog, edition: Edition, row: License, kept: Retained) -> Bool {
-  (every use in edition.uses { row.permits.has(use) })
-    and (every obligation in row.obligations { edition.accepts.has(obligation) })
-    and (not kept.text.is_translated or every use in given.to_translate { row.permits.has(use) })
-    and (not kept.is_cut or every use in given.to_cut { row.permits.has(use) })
+  (every use: Text {
+    if edition.uses.has(use)
+        or kept.text.is_translated and given.to_translate.has(use)
+        or kept.is_cut and given.to_cut.has(use) {
+      row.permits.has(use) or any answer in given.answers {
+        is_grant_for(answer, edition, row, kept) and answer.permissions.has(use)
+      }
+    }
+  })
+    and every obligation in row.obligations {
+      edition.accepts.has(obligation) or any answer in given.answers {
+        is_grant_for(answer, edition, row, kept) and answer.waivers.has(obligation)
+      }
+    }
 }
 
 // The text has an entry whose terms are known, and are met by rows that allow what's done to it.
@@ -148,6 +167,7 @@ spec fn catalog_allows(given: Catalog, edition: Edition, kept: Retained) -> Bool
 }
 
 // No excerpt or original that the curators listed is published unjudged, or against their table.
+// Only a grant that names the work, the license and the edition makes an exception.
 pub proof fn the_catalog_is_obeyed(
   given: Catalog,
   edition: Edition,

@@ -49,11 +49,11 @@ pub spec fn would_suit(rules: Clearance, text: Version, granted: [Ask], name: St
   license = rules.corpus.licenses.get(name) else return true
   (every use: Text {
     if rules.needs(use, Changes { is_translated: text.is_translated }) {
-      license.permits.has(use) or permits(granted, name, use)
+      rules.permits(text.work, license, use) or permits(granted, name, use)
     }
   })
     and every obligation in license.obligations {
-      rules.edition.accepts.has(obligation) or waives(granted, name, obligation)
+      rules.settles(text.work, license, obligation) or waives(granted, name, obligation)
     }
 }
 
@@ -153,7 +153,7 @@ fn expected_gaps(rules: Clearance, text: Version, terms: Terms) -> Map<Text, Gap
     name => (
       name,
       if rules.corpus.licenses.get(name) is some(license) {
-        rules.gap(license, Changes { is_translated: text.is_translated })
+        rules.gap(text.work, license, Changes { is_translated: text.is_translated })
       } else {
         Gap { license: name, missing_permissions: [], unmet_obligations: [] }
       },

@@ -1,9 +1,9 @@
-import ./catalog { Entry }
-import ./samples { corpus_of, open, work }
+import ./catalog { Answer, Entry }
+import ./samples { answered, grant, open, work }
 
 // The requests for the first of these works, in the open edition.
-fn wanted(works: [Entry]) -> List<Request> {
-  corpus = corpus_of(works)
+fn wanted(works: [Entry], answers: [Answer] = []) -> List<Request> {
+  corpus = answered(works, answers)
   for_document(Survey(Clearance { corpus, edition: open }, works[0].id))
 }
 
@@ -50,4 +50,9 @@ test "a license that isn't in the table doesn't hide another that falls short" {
   entry = Request { work: "a", ask: :license_entry("X") }
   expect wanted([work("a", "NC AND X")]) == [entry, exception("a", "NC", ["sell"])]
   expect wanted([work("a", "NC OR X")]) == [entry]
+}
+
+test "a request asks only for what's still missing, and that's what alternatives are weighed by" {
+  expect wanted([work("a", "CLOSED OR NC")], [grant("L", "a", "CLOSED", ["share"])])
+    == [exception("a", "CLOSED", ["sell"])]
 }

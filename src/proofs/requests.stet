@@ -4,7 +4,7 @@ part of requests
 spec fn is_expected_gap(rules: Clearance, text: Version, name: Str, gap: Gap) -> Bool {
   gap.license == name
     and if rules.corpus.licenses.get(name) is some(license) {
-      rules.is_gap(gap, license, Changes { is_translated: text.is_translated })
+      rules.is_gap(gap, text.work, license, Changes { is_translated: text.is_translated })
     } else {
       is_closed(gap)
     }
