@@ -1,12 +1,13 @@
 // Decides whether a document may enter an edition.
 import ./attribution { has_no_repeats, owes_credit }
 import ./catalog { Edition }
-import ./clearance { Clearance }
+import ./clearance { Changes, Clearance }
 import ./contents { Version, holds, is_all_in, is_rooted }
 import ./corpus { Corpus }
 import ./requests { Request, are_just_enough }
 import ./survey {
-  Reason, Retained, Survey, has_first_choice, is_lawful, is_to_blame, keeps, licenses_for,
+  Reason, Retained, Survey, cites_its_grants, has_first_choice, is_lawful, is_to_blame, keeps,
+  licenses_for,
 }
 
 part proofs/admission
@@ -75,6 +76,7 @@ pub fn decide(corpus: Corpus, edition: Edition, document: Str) -> Decision {
 
   claim is_lawful(rules, result.retained)
   claim every kept in result.retained { has_first_choice(rules, kept) }
+  claim every kept in result.retained { cites_its_grants(rules, kept) }
 
   // Every passage of a retained text is either retained too or named for removal, and never both.
   claim every kept in result.retained {
@@ -156,6 +158,7 @@ fn retained_texts(found: Survey) -> List<Retained> {
   claim keeps(result, found.root)
   claim is_lawful(found.rules, result)
   claim every kept in result { has_first_choice(found.rules, kept) }
+  claim every kept in result { cites_its_grants(found.rules, kept) }
   claim is_rooted(found.rules.corpus, found.root, result.map(kept => kept.text))
   claim every kept in result { not found.barred.has(kept.text) }
   claim every kept in result { kept.is_cut == found.tainted.has(kept.text) }
@@ -182,17 +185,19 @@ fn retained_texts(found: Survey) -> List<Retained> {
 fn retain(found: Survey, text: Version) -> Retained {
   proved require found.texts.has(text) and not found.barred.has(text)
   claim result.text == text and result.is_cut == found.tainted.has(text)
-  claim has_first_choice(found.rules, result)
+  claim has_first_choice(found.rules, result) and cites_its_grants(found.rules, result)
   claim found.rules.clears(
     text.work,
-    clearance.Changes { is_translated: text.is_translated, is_cut: result.is_cut },
+    Changes { is_translated: text.is_translated, is_cut: result.is_cut },
     result.licenses,
   )
 
   is_cut = found.tainted.has(text)
-  licenses = licenses_for(found.rules, text, is_cut)
-  prove licenses is not none  // The rules hold without the help of the panic below.
-  Retained { text, is_cut, licenses: licenses else panic("a text with no licenses is barred") }
+  chosen = licenses_for(found.rules, text, is_cut)
+  prove chosen is not none  // The rules hold without the help of the panic below.
+  licenses = chosen else panic("a text with no licenses is barred")
+  changes = Changes { is_translated: text.is_translated, is_cut }
+  Retained { text, is_cut, licenses, grants: found.rules.grants_for(text.work, changes, licenses) }
 }
 
 fn removed_passages(found: Survey, retained: [Retained]) -> List<Removal> {

@@ -94,3 +94,24 @@ test "a grant for every edition also applies in one that the catalog doesn't lis
   expect decide(answered([work("a", "NC")], [only_in(["open"], sell)]), shop, "a").verdict
     is :exclude(_)
 }
+
+test "a text cites each grant that it relies on once, in the order that they're listed" {
+  answers = [
+    grant("L-1", "a", "NC", ["share"]),     // NC permits this anyway
+    grant("L-2", "a", "CLOSED", ["sell"]),  // this license isn't chosen
+    grant("L-3", "a", "SA", [], ["share-alike"]),
+    grant("L-1", "a", "NC", ["sell"]),
+    grant("L-3", "a", "NC", ["sell"]),
+    grant("L-4", "a", "NC", ["sell"]),
+  ]
+
+  corpus = answered([work("a", "CLOSED OR NC AND SA")], answers)
+  expect decide(corpus, open, "a").retained[0].grants == ["L-3", "L-1", "L-4"]
+  expect decide(corpus, academic, "a").retained[0].grants == []
+}
+
+test "a grant to cut is only cited if the text is cut" {
+  corpus = answered([work("a", "ND", ["b"]), work("b", "NC")], [grant("L", "a", "ND", ["cut"])])
+  expect decide(corpus, open, "a").retained[0].grants == ["L"]
+  expect decide(corpus, academic, "a").retained[0].grants == []
+}

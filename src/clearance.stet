@@ -13,6 +13,12 @@ pub data Gap { license: Text, missing_permissions: List<Text>, unmet_obligations
 
 pub fn Gap.size(self) -> Int { @missing_permissions.size + @unmet_obligations.size }
 
+// Whether the answer names any of these permissions, or waives any of these obligations.
+pub fn Gap.is_named_in(self, answer: Answer) -> Bool {
+  @missing_permissions.any(use => answer.permissions.has(use))
+    or @unmet_obligations.any(obligation => answer.waivers.has(obligation))
+}
+
 // The work is listed, it states its terms, and each license that they name is in the table.
 pub spec fn has_known_terms(corpus: Corpus, id: Str) -> Bool {
   corpus.works.get(id) is some(work) and work.terms is some(terms) and every name: Text {
@@ -160,4 +166,50 @@ pub fn Clearance.licenses_for(self, id: Str, changes: Changes) -> List<Text>? {
 
   proof only_named_matter(terms, usable, @suitable(id, changes))
   terms.choose(usable)
+}
+
+// The answer grants something that the work needs, and that this license lacks by itself.
+pub spec fn Clearance.supplies(self, answer: Answer, name: Str, changes: Changes) -> Bool {
+  @heeds(answer, name, :granted)
+    and @corpus.licenses.get(name) is some(license)
+    and ((any use in answer.permissions { @needs(use, changes) and not license.permits.has(use) })
+      or any obligation in answer.waivers {
+        license.obligations.has(obligation) and not @edition.accepts.has(obligation)
+      })
+}
+
+// These are the refs of just the grants that the work relies on, under these licenses.
+pub spec fn Clearance.relies_on(
+  self,
+  refs: [Text],
+  id: Str,
+  changes: Changes,
+  licenses: [Text],
+) -> Bool {
+  opaque
+
+  every ref: Text {
+    refs.has(ref) == any answer in @corpus.answers_about(id) {
+      answer.ref == ref and any name in licenses { @supplies(answer, name, changes) }
+    }
+  }
+}
+
+// Returns each of those refs once, in the order that the grants are listed.
+pub fn Clearance.grants_for(self, id: Str, changes: Changes, licenses: [Text]) -> List<Text> {
+  claim @relies_on(result, id, changes, licenses)
+
+  var refs = Set<Text>()
+  for answer in @corpus.answers_about(id) {
+    if licenses.has(answer.license) and @is_needed(answer, changes) { refs.add(answer.ref) }
+  }
+
+  refs.keys()
+}
+
+fn Clearance.is_needed(self, answer: Answer, changes: Changes) -> Bool {
+  claim result == @supplies(answer, answer.license, changes)
+
+  @heeds(answer, answer.license, :granted)
+    and @gap_without_grants(@corpus.licenses[answer.license], changes).is_named_in(answer)
 }

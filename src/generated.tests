@@ -118,7 +118,7 @@ fn some_of(edit rng: Rng, words: [Text], chance: F64) -> List<Text> {
 // Bits of a report, and what else could make a name hard to pick out of a line.
 const oddities: List<Text> = [
   "", "", "  ", "\t", "\n", "\"", "\\", ":", ",", ": admit", ", ", " (in translation)", " under K",
-  " from ", ", since ", " and waive ", "é",
+  " from ", ", since ", " and waive ", " by grant ", "é",
 ]
 
 // The same catalog, with oddities around each id, passage, ref, permission and obligation.

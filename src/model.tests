@@ -226,7 +226,13 @@ fn Model.decision(self, document: Str) -> Decision {
     entry = @entry(part) else panic("it can stay")
     is_cut = not @is_whole(part)
     licenses = @choice(part, is_cut) else panic("it can stay")
-    retained.push(Retained { text: version(part), is_cut, licenses })
+    lacking = licenses.flat_map(name => @lacks(name, part, is_cut))
+    var grants = List<Text>()
+    for answer in @answers(part, :granted) {
+      if points_of(answer).any(point => lacking.has(point)) { grants.push_unique(answer.ref) }
+    }
+
+    retained.push(Retained { text: version(part), is_cut, licenses, grants })
     if @given.licenses.any(license => license.needs_attribution and licenses.has(license.name)) {
       attributions.push_unique(spelling(entry.source))
     }

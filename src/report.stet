@@ -5,7 +5,7 @@ import ./admission { Decision, Removal }
 import ./contents { Version }
 import ./requests { Ask }
 import ./review { Petition, Review }
-import ./survey { Reason }
+import ./survey { Reason, Retained }
 
 pub fn as_text(review: Review) -> Text {
   spec shown = result.parts('\n')
@@ -66,9 +66,7 @@ fn document_lines(decisions: [Decision]) -> List<Text> {
   for decision in decisions {
     lines.push(verdict_line(decision))
     lines.append(decision.verdict.removals().map(removal_line))
-    for kept in decision.retained {
-      lines.push("  use {version_text(kept.text)} under {kept.licenses.join(" AND ")}")
-    }
+    for kept in decision.retained { lines.push(use_line(kept)) }
   }
 
   lines
@@ -88,6 +86,12 @@ fn verdict_line(decision: Decision) -> Text {
 fn removal_line(removal: Removal) -> Text {
   within = version_text(removal.within)
   "  remove {json.quote(removal.passage)} from {within}, since {reason_text(removal.reason)}"
+}
+
+fn use_line(kept: Retained) -> Text {
+  var line = "  use {version_text(kept.text)} under {kept.licenses.join(" AND ")}"
+  if kept.grants.size > 0 { line.add(" by grant {names_text(kept.grants)}") }
+  line
 }
 
 fn version_text(text: Version) -> Text {

@@ -71,7 +71,7 @@ fn expect_decision(heading: Str, details: [Text], decision: Decision) {
     :exclude(reason) => expect read_reason(split_at(verdict, "exclude, since ").1) == reason
   }
 
-  var removed = List<(Text, Version, Reason)>(), used = List<(Version, List<Text>)>()
+  var removed = List<(Text, Version, Reason)>(), used = List<(Version, List<Text>, List<Text>)>()
   for line in details {
     if line.strip_prefix("remove ") is some(removal) {
       (passage, rest) = split_at(removal, " from ")
@@ -79,14 +79,21 @@ fn expect_decision(heading: Str, details: [Text], decision: Decision) {
       (within, reason) = split_at(rest, ", since ")
       removed.push((read_name(passage), read_version(within), read_reason(reason)))
     } else {
-      (text, licenses) = split_at(split_at(line, "use ").1, " under ")
-      used.push((read_version(text), licenses.split_text(" AND ").map(name => "{name}")))
+      (text, terms) = split_at(split_at(line, "use ").1, " under ")
+      (licenses, refs) = cut_at(terms, " by grant ")
+      used.push(
+        (
+          read_version(text),
+          licenses.split_text(" AND ").map(name => "{name}"),
+          if refs is some(listed) { read_names(listed) } else { [] },
+        )
+      )
     }
   }
 
   expect removed
     == decision.verdict.removals().map(each => (each.passage, each.within, each.reason))
-  expect used == decision.retained.map(kept => (kept.text, kept.licenses))
+  expect used == decision.retained.map(kept => (kept.text, kept.licenses, kept.grants))
 }
 
 fn expect_petition(heading: Str, details: [Text], petition: Petition) {

@@ -3,13 +3,18 @@ import graph
 import ./clearance { Changes, Clearance, known_terms }
 import ./contents { Link, Version, all_lead_to, holds, stays_clear, stays_within, translates }
 
-// A text that's published, and the licenses that it's published under. It counts as cut if anything
-// is removed from it, at any depth.
-pub data Retained { text: Version, is_cut: Bool, licenses: List<Text> }
+// A text that's published, the licenses that it's published under, and the refs of the grants that
+// it relies on. It counts as cut if anything is removed from it, at any depth.
+pub data Retained { text: Version, is_cut: Bool, licenses: List<Text>, grants: List<Text> = [] }
 
 pub spec fn has_first_choice(rules: Clearance, kept: Retained) -> Bool {
   changes = Changes { is_translated: kept.text.is_translated, is_cut: kept.is_cut }
   rules.is_first_choice(kept.text.work, changes, kept.licenses)
+}
+
+pub spec fn cites_its_grants(rules: Clearance, kept: Retained) -> Bool {
+  changes = Changes { is_translated: kept.text.is_translated, is_cut: kept.is_cut }
+  rules.relies_on(kept.grants, kept.text.work, changes, kept.licenses)
 }
 
 // Whether an edition may publish these texts together. Each is cleared for what's done to it, comes
