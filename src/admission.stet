@@ -2,9 +2,10 @@
 import ./attribution { has_no_repeats, owes_credit }
 import ./catalog { Edition }
 import ./clearance { Changes, Clearance }
-import ./contents { Version, holds, is_all_in, is_rooted }
+import ./contents { Version, holds, is_rooted }
 import ./corpus { Corpus }
-import ./requests { Request, are_just_enough }
+import ./prospects
+import ./requests { Request, aim_at_the_best, may_ask }
 import ./survey {
   Reason, Retained, Survey, cites_its_grants, has_first_choice, is_lawful, is_to_blame, keeps,
   licenses_for,
@@ -22,7 +23,7 @@ pub data Decision {
   verdict: Verdict,
   retained: List<Retained>,  // the document first, or nothing if it's excluded
   attributions: List<Text>,
-  requests: List<Request>,  // together, these would let the document in whole
+  requests: List<Request>,  // together, these would give the document its best outcome
 }
 
 pub fn Verdict.removals(self) -> [Removal] {
@@ -120,10 +121,13 @@ pub fn decide(corpus: Corpus, edition: Edition, document: Str) -> Decision {
   claim if result.verdict is :exclude(reason) { is_to_blame(rules, reason) }
   claim every removal in result.verdict.removals() { is_to_blame(rules, removal.reason) }
 
-  claim result.requests.is_empty() == (result.verdict is :admit)
-  claim any texts: List<Version> {
-    is_all_in(corpus, root, texts) and are_just_enough(rules, texts, result.requests)
+  claim if result.verdict is :admit { result.requests.is_empty() }
+  claim if prospects.has_no_setbacks(rules) and result.requests.is_empty() {
+    result.verdict is :admit
   }
+
+  claim aim_at_the_best(rules, root, result.requests)
+  claim every request in result.requests { may_ask(rules, request.work, request.ask) }
 
   found = Survey(Clearance { corpus, edition }, document)
   if found.barred.has(found.root) {

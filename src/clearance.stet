@@ -14,7 +14,7 @@ pub data Gap { license: Text, missing_permissions: List<Text>, unmet_obligations
 pub fn Gap.size(self) -> Int { @missing_permissions.size + @unmet_obligations.size }
 
 // Whether the answer names any of these permissions, or waives any of these obligations.
-pub fn Gap.is_named_in(self, answer: Answer) -> Bool {
+fn Gap.is_named_in(self, answer: Answer) -> Bool {
   @missing_permissions.any(use => answer.permissions.has(use))
     or @unmet_obligations.any(obligation => answer.waivers.has(obligation))
 }
@@ -119,6 +119,12 @@ pub fn Clearance.gap(self, id: Str, license: License, changes: Changes) -> Gap {
   }
 
   gap
+}
+
+// Whether the work's owner has refused any part of this, for this edition.
+pub fn Clearance.is_refused(self, id: Str, gap: Gap) -> Bool {
+  @corpus.answers_about(id)
+    .any(answer => @heeds(answer, gap.license, :refused) and gap.is_named_in(answer))
 }
 
 fn Clearance.gap_without_grants(self, license: License, changes: Changes) -> Gap {

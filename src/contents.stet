@@ -111,15 +111,6 @@ pub spec fn is_rooted(corpus: Corpus, root: Version, texts: [Version]) -> Bool {
   }
 }
 
-// These are the root and the texts that it holds, at any depth.
-pub spec fn is_all_in(corpus: Corpus, root: Version, texts: [Version]) -> Bool {
-  texts.has(root) and is_rooted(corpus, root, texts) and every outer in texts {
-    every inner: Version {
-      if holds(corpus, outer, inner) { texts.has(inner) }
-    }
-  }
-}
-
 // A group that has the root, and the parts of each of its texts, has all that the root holds.
 pub proof fn has_all_rooted(corpus: Corpus, root: Version, group: [Version], texts: [Version]) {
   require is_rooted(corpus, root, texts), group.has(root)

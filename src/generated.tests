@@ -1,6 +1,7 @@
 // Small random catalogs, in which the table, the editions, the terms, the links and the answers
 // all vary. They use few words, so that those often overlap.
 import random { Rng }
+import ./admission
 import ./catalog { Answer, Catalog, Edition, Entry, Excerpt, License }
 import ./corpus { Corpus }
 import ./review
@@ -41,7 +42,10 @@ pub fn any_catalog(seed: u64, number: Int) -> Catalog {
 
   var answers = List<Answer>()
   if rng.chance(0.7) {
-    for _ in 0..rng.below(20) { answers.push(any_answer(edit rng, entries) else continue) }
+    for _ in 0..rng.below(30) {
+      answer = any_answer(edit rng, entries) else continue
+      if not answers.any(other => contradict(answer, other)) { answers.push(answer) }
+    }
   }
 
   Catalog {
@@ -65,13 +69,21 @@ fn any_answer(edit rng: Rng, entries: [Entry]) -> Answer? {
     ref: one_of(edit rng, refs),
     work: entry.id,
     license: one_of(edit rng, named),
-    outcome: :granted,
+    outcome: if rng.chance(0.4) { :granted } else { :refused },
     permissions: some_of(edit rng, permissions, 0.4),
     waivers: some_of(edit rng, obligations, 0.3),
     editions: if rng.chance(0.3) { [one_of(edit rng, edition_names)] } else { none },
   }
 
   if answer.permissions.is_empty() and answer.waivers.is_empty() { none } else { answer }
+}
+
+fn contradict(one: Answer, other: Answer) -> Bool {
+  (one.work, one.license) == (other.work, other.license)
+    and one.outcome != other.outcome
+    and (one.editions is none or other.editions is none or one.editions == other.editions)
+    and (one.permissions.any(word => other.permissions.has(word))
+      or one.waivers.any(word => other.waivers.has(word)))
 }
 
 fn any_entry(edit rng: Rng, at: Int) -> Entry {
@@ -187,4 +199,28 @@ test "each verdict, and each reason for one, is common" {
 
   expect counts.size == 5
   for _, count in counts { expect count >= 20 }
+}
+
+test "grants are often relied on, and refusals often change the requests" {
+  var relying = 0, redirected = 0, silenced = 0
+  for number in 0..250 {
+    given = any_catalog(1, number)
+    corpus = Corpus(given)
+    unrefused = Corpus(Catalog {
+      ..given,
+      answers: given.answers.filter(answer => answer.outcome is :granted),
+    })
+
+    for id in corpus.documents {
+      decision = admission.decide(corpus, corpus.editions[0], id)
+      if decision.retained.any(kept => kept.grants.size > 0) { relying += 1 }
+      if decision.requests == admission.decide(unrefused, corpus.editions[0], id).requests {
+        continue
+      }
+
+      if decision.requests.is_empty() { silenced += 1 } else { redirected += 1 }
+    }
+  }
+
+  expect relying >= 20 and redirected >= 20 and silenced >= 20
 }

@@ -6,7 +6,7 @@ import ./clearance { Gap }
 import ./contents { Version }
 import ./corpus { Corpus }
 import ./generated { any_catalog }
-import ./requests { Request }
+import ./requests { Ask, Request }
 import ./review { Petition }
 import ./samples { academic, catalog_of, open }
 import ./survey { Reason, Retained }
@@ -336,7 +336,7 @@ fn smallest_pieces(requests: [Request]) -> List<Request> {
 // A new row in the table is for every work. Whatever was unknown turns out to allow everything, and
 // nothing else changes.
 fn Model.granting(self, requests: [Request]) -> Model {
-  everything = @edition.uses + @given.to_translate
+  everything = @edition.uses + @given.to_translate + @given.to_cut
   free = License { name: "FREE", permits: everything, needs_attribution: false }
   var licenses: List<License> = [free], entries = @given.documents + @given.other_works
   for edit entry in entries {
@@ -386,11 +386,69 @@ fn Model.gives(self, request: Request) -> Bool {
   }
 }
 
+// The parts that are published, and whether each is whole.
+fn Model.outcome(self, document: Str) -> List<(Part, Bool)> {
+  @kept((document, false)).map(part => (part, @is_whole(part)))
+}
+
+// Whether a request for a single permission or waiver, or for something unknown, may be made.
+fn Model.may_request(self, piece: Request) -> Bool {
+  :exception(gap) = piece.ask else return true
+  refused = @answers((piece.work, false), :refused).flat_map(points_of)
+  not points(gap.license, gap.missing_permissions, gap.unmet_obligations)
+    .any(point => refused.has(point))
+}
+
+// All that may still be requested, about any work, whether it would help or not.
+fn Model.all_requests(self) -> List<Request> {
+  var requests = List<Request>()
+  for entry in @given.documents + @given.other_works {
+    for part in @inside((entry.id, false)) {
+      if @entry(part) is none {
+        requests.push_unique(Request { work: part.0, ask: :listing })
+      }
+    }
+
+    words = words_of(entry.terms else "")
+    if words.is_empty() { requests.push(Request { work: entry.id, ask: :terms }) }
+    for name in words.filter(word => word is not "AND" | "OR" | "(" | ")") {
+      ask: Ask = if @license(name) is some(license) {
+        missing_permissions = @edition.uses + @given.to_translate + @given.to_cut
+        :exception(Gap {
+          license: name,
+          missing_permissions,
+          unmet_obligations: license.obligations,
+        })
+      } else {
+        :license_entry(name)
+      }
+
+      requests.push_unique(Request { work: entry.id, ask })
+    }
+  }
+
+  smallest_pieces(requests).filter(piece => @may_request(piece))
+}
+
+fn Model.best_outcome(self, document: Str) -> List<(Part, Bool)> {
+  @granting(@all_requests()).outcome(document)
+}
+
 fn expect_requests(model: Model, document: Str) {
   pieces = smallest_pieces(decide(Corpus(model.given), model.edition, document).requests)
+  expect pieces.all(piece => model.may_request(piece))
+
+  best = model.best_outcome(document)
   granted = model.granting(pieces)
-  expect granted.is_whole((document, false))
-  expect decide(Corpus(granted.given), model.edition, document).verdict == :admit
+  expect granted.outcome(document) == best
+  after = decide(Corpus(granted.given), model.edition, document)
+  expect after.retained.map(kept => (kept.text, not kept.is_cut))
+    == best.map(((part, is_whole)) => (version(part), is_whole))
+  expect after.requests == []
+  if model.given.answers.all(answer => answer.outcome is :granted) {
+    expect granted.is_whole((document, false)) and after.verdict == :admit
+  }
+
   for at, piece in pieces {
     // A row can't be withheld from one work and not from another.
     others = (pieces[..at] + pieces[at + 1..]).filter(
@@ -398,7 +456,7 @@ fn expect_requests(model: Model, document: Str) {
         or other.ask is not :license_entry(_)
         or other.ask != piece.ask
     )
-    expect not model.granting(others).is_whole((document, false))
+    expect model.granting(others).outcome(document) != best
   }
 }
 
@@ -409,7 +467,9 @@ test "a document's requests are enough, and each is needed" (sketches: [Sketch; 
 
 test "requests are enough and needed, whatever the table and the terms" (seed: u64) {
   given = any_catalog(seed, each(0..20))
-  expect_requests(Model { given, edition: given.editions[0] }, given.documents[0].id)
+  for entry in given.documents {
+    expect_requests(Model { given, edition: given.editions[0] }, entry.id)
+  }
 }
 
 // Each OR is weighed by itself, which is only sure to be best if no license is named twice.
@@ -429,7 +489,16 @@ test "a work's requests ask for as little as any of its options would" (seed: u6
       answers: given.answers.filter(answer => answer.work == entry.id),
     })
 
-    expect smallest_pieces(decide(alone, model.edition, entry.id).requests).size
-      == options.map(option => option.sum(name => model.shortfall(name, root, false))).min()
+    refused = model.answers(root, :refused).flat_map(points_of)
+    least = options
+      .map(option => option.flat_map(name => model.missing(name, root, false)))
+      .filter(missing => not missing.any(point => refused.has(point)))
+      .min_by(missing => missing.size)
+    asked = decide(alone, model.edition, entry.id).requests.flat_map(request => {
+      :exception(gap) = request.ask else panic("the terms are known")
+      points(gap.license, gap.missing_permissions, gap.unmet_obligations)
+    })
+
+    expect asked == (least else [])
   }
 }

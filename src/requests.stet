@@ -1,6 +1,7 @@
-// The permissions worth requesting: those that together would let a document in whole.
-import ./clearance { Changes, Clearance, Gap }
+// The permissions worth requesting: those that together would give a document its best outcome.
+import ./clearance { Clearance, Gap }
 import ./contents { Version }
+import ./prospects { Goal, has_no_setbacks, includes_whole, is_best }
 import ./survey { Survey, cannot_be_cleared }
 import ./terms { Terms, more_is_enough }
 
@@ -26,12 +27,12 @@ pub spec fn waives(granted: [Ask], license: Str, obligation: Str) -> Bool {
   }
 }
 
-// Whether the text could be published whole if its owner granted these. Whatever they ask to find
-// out is taken to allow everything.
-pub spec fn would_clear(rules: Clearance, text: Version, granted: [Ask]) -> Bool {
+// Whether the text could be published as the goal says if its owner granted these. Whatever they
+// ask to find out is taken to allow everything.
+pub spec fn would_clear(rules: Clearance, goal: Goal, granted: [Ask]) -> Bool {
   opaque
 
-  work = rules.corpus.works.get(text.work) else return granted.has(:listing)
+  work = rules.corpus.works.get(goal.text.work) else return granted.has(:listing)
   terms = work.terms else return granted.has(:terms)
   (every name: Text {
     if terms.mentions(name) {
@@ -40,20 +41,20 @@ pub spec fn would_clear(rules: Clearance, text: Version, granted: [Ask]) -> Bool
   })
     and any licenses: List<Text> {
       terms.is_met_by(licenses) and every name in licenses {
-        terms.mentions(name) and would_suit(rules, text, granted, name)
+        terms.mentions(name) and would_suit(rules, goal, granted, name)
       }
     }
 }
 
-pub spec fn would_suit(rules: Clearance, text: Version, granted: [Ask], name: Str) -> Bool {
+pub spec fn would_suit(rules: Clearance, goal: Goal, granted: [Ask], name: Str) -> Bool {
   license = rules.corpus.licenses.get(name) else return true
   (every use: Text {
-    if rules.needs(use, Changes { is_translated: text.is_translated }) {
-      rules.permits(text.work, license, use) or permits(granted, name, use)
+    if rules.needs(use, goal.changes()) {
+      rules.permits(goal.text.work, license, use) or permits(granted, name, use)
     }
   })
     and every obligation in license.obligations {
-      rules.settles(text.work, license, obligation) or waives(granted, name, obligation)
+      rules.settles(goal.text.work, license, obligation) or waives(granted, name, obligation)
     }
 }
 
@@ -65,11 +66,11 @@ pub spec fn covers(granted: [Ask], ask: Ask) -> Bool {
 }
 
 // Each ask is for something, and if any part of one is refused, the rest won't clear the text.
-pub spec fn needs_all(rules: Clearance, text: Version, wanted: [Ask]) -> Bool {
+pub spec fn needs_all(rules: Clearance, goal: Goal, wanted: [Ask]) -> Bool {
   opaque
 
   (every ask in wanted { not covers([], ask) }) and every granted: List<Ask> {
-    if would_clear(rules, text, granted) and every ask in granted { covers(wanted, ask) } {
+    if would_clear(rules, goal, granted) and every ask in granted { covers(wanted, ask) } {
       every ask in wanted { covers(granted, ask) }
     }
   }
@@ -80,80 +81,110 @@ pub spec fn asks_about(requests: [Request], work: Str) -> [Ask] {
 }
 
 // Granting the requests would clear each of these texts, and refusing any part of one wouldn't.
-pub spec fn are_just_enough(rules: Clearance, texts: [Version], requests: [Request]) -> Bool {
+pub spec fn are_just_enough(rules: Clearance, goals: [Goal], requests: [Request]) -> Bool {
   opaque
 
-  (every text in texts { would_clear(rules, text, asks_about(requests, text.work)) })
+  (every goal in goals {
+    would_clear(rules, goal, asks_about(requests, goal.text.work))
+  })
     and every request in requests {
-      any text in texts {
-        text.work == request.work and needs_all(rules, text, asks_about(requests, text.work))
+      any goal in goals {
+        goal.text.work == request.work
+          and needs_all(rules, goal, asks_about(requests, goal.text.work))
       }
     }
 }
 
-pub fn for_document(found: Survey) -> List<Request> {
-  claim are_just_enough(found.rules, found.texts, result)
-  claim result.is_empty() == found.unfit.is_empty()
-
-  unfit = Set.of(found.unfit)
-
-  // Whatever clears a work in translation also clears it as it was written, so one request will do.
-  wanting = unfit.keys()
-    .filter(text => text.is_translated or not unfit.has(Version { ..text, is_translated: true }))
-  requests = for_texts(found.rules, wanting)
-  proof one_version_will_do(found, wanting, requests)
-  requests
+// The requests are just enough for the document's best outcome. With nothing to limit them, that's
+// the whole document.
+pub spec fn aim_at_the_best(rules: Clearance, root: Version, requests: [Request]) -> Bool {
+  any best: List<Goal> {
+    is_best(rules, root, best)
+      and are_just_enough(rules, best, requests)
+      and (includes_whole(best, root) or not has_no_setbacks(rules))
+  }
 }
 
-fn for_texts(rules: Clearance, texts: [Version]) -> List<Request> {
-  proved require every at, text in texts {
-    every earlier in 0..at { texts[earlier].work != text.work }
+pub spec fn may_ask(rules: Clearance, id: Str, ask: Ask) -> Bool {
+  ask is not :exception(gap) or not rules.is_refused(id, gap)
+}
+
+pub fn for_document(found: Survey) -> List<Request> {
+  claim aim_at_the_best(found.rules, found.root, result)
+  claim every request in result { may_ask(found.rules, request.work, request.ask) }
+  claim if found.unfit.is_empty() { result.is_empty() }
+  claim if has_no_setbacks(found.rules) and result.is_empty() { found.unfit.is_empty() }
+
+  if found.unfit.is_empty() { return [] }
+  for_goals(found.rules, still_lacking(found, prospects.best_outcome(found)))
+}
+
+// Returns the goals that can't be met as things stand, with one for each work.
+fn still_lacking(found: Survey, best: [Goal]) -> List<Goal> {
+  unfit = Set.of(found.unfit)
+  lacking = best.filter(goal => {
+    unfit.has(goal.text)
+      or goal.is_cut and survey.licenses_for(found.rules, goal.text, true) is none
+  })
+
+  // Whatever clears a work in translation also clears it as it was written, so one request will do.
+  // If it's cut as written, then it's cut in translation too.
+  translated = Set.of(lacking.filter(goal => goal.text.is_translated).map(goal => goal.text.work))
+  lacking.filter(goal => goal.text.is_translated or not translated.has(goal.text.work))
+}
+
+fn for_goals(rules: Clearance, goals: [Goal]) -> List<Request> {
+  proved require every at, goal in goals {
+    every earlier in 0..at { goals[earlier].text.work != goal.text.work }
   }
 
-  claim are_for(rules, texts, result)
+  claim are_for(rules, goals, result)
+  claim every request in result { may_ask(rules, request.work, request.ask) }
 
   var requests = List<Request>()
-  for at, text in texts {
-    // No two texts share a work, so one's requests leave the others' as they were.
-    invariant are_for(rules, texts[..at], requests)
+  for at, goal in goals {
+    // No two goals share a work, so one's requests leave the others' as they were.
+    invariant are_for(rules, goals[..at], requests)
 
-    wanted = asks(rules, text)
-    more = wanted.map(ask => Request { work: text.work, ask })
-    proof adding_a_work(requests, more, text.work, wanted)
+    wanted = asks(rules, goal)
+    more = wanted.map(ask => Request { work: goal.text.work, ask })
+    proof adding_a_work(requests, more, goal.text.work, wanted)
     requests.append(more)
   }
 
   requests
 }
 
-fn asks(rules: Clearance, text: Version) -> List<Ask> {
-  claim would_clear(rules, text, result)
-  claim needs_all(rules, text, result)
+fn asks(rules: Clearance, goal: Goal) -> List<Ask> {
+  claim would_clear(rules, goal, result)
+  claim needs_all(rules, goal, result)
+  claim every ask in result { may_ask(rules, goal.text.work, ask) }
 
-  work = rules.corpus.works.get(text.work) else return [:listing]
+  work = rules.corpus.works.get(goal.text.work) else return [:listing]
   terms = work.terms else return [:terms]
-  gaps = expected_gaps(rules, text, terms)
+  gaps = expected_gaps(rules, goal, terms)
   unknown = gaps.keys().filter(name => not rules.corpus.licenses.has(name))
   usable = gaps.keys().filter(name => gaps[name].size() == 0)
-  extended = licenses_to_extend(terms, usable, gaps)
+  refused = gaps.keys().filter(name => rules.is_refused(goal.text.work, gaps[name]))
+  extended = licenses_to_extend(terms, usable, refused, gaps)
   wanted =
     unknown.map(name => Ask.license_entry(name)) + extended.map(name => Ask.exception(gaps[name]))
-  proof asks_are_enough(rules, text, terms, gaps, usable, extended, wanted)
-  proof asks_are_needed(rules, text, terms, gaps, usable, extended, wanted)
+  proof asks_are_enough(rules, goal, terms, gaps, usable, extended, wanted)
+  proof asks_are_needed(rules, goal, terms, gaps, usable, extended, wanted)
   wanted
 }
 
 // A license that isn't in the table may turn out to suit, so no exception to it is asked for yet.
-fn expected_gaps(rules: Clearance, text: Version, terms: Terms) -> Map<Text, Gap> {
+fn expected_gaps(rules: Clearance, goal: Goal, terms: Terms) -> Map<Text, Gap> {
   claim every name: Text { result.has(name) == terms.mentions(name) }
-  claim every name, gap in result { is_expected_gap(rules, text, name, gap) }
+  claim every name, gap in result { is_expected_gap(rules, goal, name, gap) }
 
   Map.of(
     terms.names(),
     name => (
       name,
       if rules.corpus.licenses.get(name) is some(license) {
-        rules.gap(text.work, license, Changes { is_translated: text.is_translated })
+        rules.gap(goal.text.work, license, goal.changes())
       } else {
         Gap { license: name, missing_permissions: [], unmet_obligations: [] }
       },
@@ -162,12 +193,20 @@ fn expected_gaps(rules: Clearance, text: Version, terms: Terms) -> Map<Text, Gap
 }
 
 // Returns licenses whose gaps, once closed, would meet the terms. None of them can be left out.
-fn licenses_to_extend(terms: Terms, usable: [Text], gaps: Map<Text, Gap>) -> List<Text> {
-  claim every name in result { terms.mentions(name) and not usable.has(name) }
+fn licenses_to_extend(
+  terms: Terms,
+  usable: [Text],
+  refused: [Text],
+  gaps: Map<Text, Gap>,
+) -> List<Text> {
+  claim every name in result {
+    terms.mentions(name) and not usable.has(name) and not refused.has(name)
+  }
+
   claim terms.is_met_by(usable + result)
   claim every name in result { is_essential(terms, usable + result, name) }
 
-  near = nearest(terms, gaps)
+  near = nearest(terms, refused, gaps) else panic("the best outcome needs nothing that was refused")
   candidates = near.filter(name => not usable.has(name))
   proof more_is_enough(terms, near, usable + candidates)
 
@@ -205,26 +244,25 @@ spec fn is_essential(terms: Terms, available: [Text], essential: Str) -> Bool {
   }
 }
 
-// Returns licenses that meet the terms. Among alternatives, it takes the first with the least to
-// ask.
-fn nearest(terms: Terms, gaps: Map<Text, Gap>) -> List<Text> {
-  claim terms.is_met_by(result)
-  claim every name in result { terms.mentions(name) }
+// Returns licenses that meet the terms, or none if that takes a refused one. Among alternatives, it
+// takes the first with the least to ask.
+fn nearest(terms: Terms, refused: [Text], gaps: Map<Text, Gap>) -> List<Text>? {
+  claim if result is some(names) {
+    terms.is_met_by(names)
+      and every name in names { terms.mentions(name) and not refused.has(name) }
+  }
 
   match terms {
-    :license(name) => [name]
+    :license(name) => if refused.has(name) { none } else { [name] }
     :all_of(parts) => {
-      each = parts.map(part => nearest(part, gaps))
-      all = Set.of(each.flat_map(names => names)).keys()
-      prove every at, part in parts { part.is_met_by(all) } by {
-        more_is_enough(part, each[at], all)
-      }
+      var all = Set<Text>()
+      for part in parts { all.extend(try nearest(part, refused, gaps)) }
 
-      all
+      all.keys()
     }
     :one_of(parts) => {
-      options = parts.map(part => nearest(part, gaps))
-      options.min_by(names => names.sum(name => gaps[name].size())) else panic("OR has two sides")
+      options = parts.filter_map(part => nearest(part, refused, gaps))
+      options.min_by(names => names.sum(name => gaps[name].size()))
     }
   }
 }

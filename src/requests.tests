@@ -1,5 +1,5 @@
 import ./catalog { Answer, Entry }
-import ./samples { answered, grant, open, work }
+import ./samples { answered, grant, only_in, open, refusal, work }
 
 // The requests for the first of these works, in the open edition.
 fn wanted(works: [Entry], answers: [Answer] = []) -> List<Request> {
@@ -55,4 +55,38 @@ test "a license that isn't in the table doesn't hide another that falls short" {
 test "a request asks only for what's still missing, and that's what alternatives are weighed by" {
   expect wanted([work("a", "CLOSED OR NC")], [grant("L", "a", "CLOSED", ["share"])])
     == [exception("a", "CLOSED", ["sell"])]
+}
+
+test "a refusal moves a request to the next alternative, in the editions where it applies" {
+  works = [work("a", "NC OR CLOSED")]
+  no = refusal("L", "a", "NC", ["sell"])
+  expect wanted(works, [no]) == [exception("a", "CLOSED", ["share", "sell"])]
+  expect wanted(works, [only_in(["academic"], no)]) == [exception("a", "NC", ["sell"])]
+  expect wanted(works, [refusal("L", "a", "NC", ["share"])]) == [exception("a", "NC", ["sell"])]
+}
+
+test "a document that can only be excluded has no requests" {
+  no = refusal("L", "b", "SA", [], ["share-alike"])
+  expect wanted([work("a", "NC", ["lost"], translates: "b"), work("b", "SA")], [no]) == []
+  expect wanted([work("b", "SA AND NC AND X")], [no]) == []
+}
+
+test "permission to cut is requested around a passage that has to go, at every depth" {
+  works = [work("a", "ND", ["b"]), work("b", "CLOSED", ["c"]), work("c", "NC")]
+  expect wanted(works, [refusal("L", "c", "NC", ["sell"])])
+    == [exception("a", "ND", ["cut"]), exception("b", "CLOSED", ["share", "sell", "cut"])]
+}
+
+test "nothing is requested for a text that would go anyway" {
+  works = [work("a", "BY", ["b"]), work("b", "ND", ["c", "d"]), work("c", "NC"), work("d", "NC")]
+  answers = [refusal("L", "c", "NC", ["sell"]), refusal("M", "b", "ND", ["cut"])]
+  expect wanted(works, answers) == []
+  expect wanted([work("a", "BY", ["b", "d"])] + works[1..], answers)
+    == [exception("d", "NC", ["sell"])]
+}
+
+test "a work that may not be translated is still requested as it was written" {
+  works = [work("a", "BY", ["c"], translates: "b"), work("b", "BY", ["c"]), work("c", "CLOSED")]
+  expect wanted(works, [refusal("L", "c", "CLOSED", ["translate"])])
+    == [exception("c", "CLOSED", ["share", "sell"])]
 }

@@ -1,10 +1,10 @@
 // Why requests are enough, and why none is needless.
 part of requests
 
-spec fn is_expected_gap(rules: Clearance, text: Version, name: Str, gap: Gap) -> Bool {
+spec fn is_expected_gap(rules: Clearance, goal: Goal, name: Str, gap: Gap) -> Bool {
   gap.license == name
     and if rules.corpus.licenses.get(name) is some(license) {
-      rules.is_gap(gap, text.work, license, Changes { is_translated: text.is_translated })
+      rules.is_gap(gap, goal.text.work, license, goal.changes())
     } else {
       is_closed(gap)
     }
@@ -17,18 +17,18 @@ spec fn is_closed(gap: Gap) -> Bool {
 // What `asks` has worked out by the time that it returns.
 spec fn is_worked_out(
   rules: Clearance,
-  text: Version,
+  goal: Goal,
   terms: Terms,
   gaps: Map<Text, Gap>,
   usable: [Text],
   extended: [Text],
   wanted: [Ask],
 ) -> Bool {
-  rules.corpus.works.get(text.work) is some(work)
+  rules.corpus.works.get(goal.text.work) is some(work)
     and work.terms is some(stated)
     and stated == terms
     and (every name: Text { gaps.has(name) == terms.mentions(name) })
-    and (every name, gap in gaps { is_expected_gap(rules, text, name, gap) })
+    and (every name, gap in gaps { is_expected_gap(rules, goal, name, gap) })
     and (every name: Text {
       usable.has(name) == (gaps.get(name) is some(gap) and is_closed(gap))
     })
@@ -49,23 +49,23 @@ spec fn is_worked_out(
 
 proof fn asks_are_enough(
   rules: Clearance,
-  text: Version,
+  goal: Goal,
   terms: Terms,
   gaps: Map<Text, Gap>,
   usable: [Text],
   extended: [Text],
   wanted: [Ask],
 ) {
-  require is_worked_out(rules, text, terms, gaps, usable, extended, wanted)
+  require is_worked_out(rules, goal, terms, gaps, usable, extended, wanted)
   require terms.is_met_by(usable + extended)
-  claim would_clear(rules, text, wanted)
+  claim would_clear(rules, goal, wanted)
 
   prove every name, gap in gaps {
-    if usable.has(name) or extended.has(name) { would_suit(rules, text, wanted, name) }
+    if usable.has(name) or extended.has(name) { would_suit(rules, goal, wanted, name) }
   } by {
-    prove is_expected_gap(rules, text, name, gap)
+    prove is_expected_gap(rules, goal, name, gap)
     prove is_closed(gap) or wanted.has(:exception(gap))
-    closing_the_gap(rules, text, name, gap, wanted)
+    closing_the_gap(rules, goal, name, gap, wanted)
   }
 
   licenses = gaps.keys().filter(name => usable.has(name) or extended.has(name))
@@ -74,35 +74,35 @@ proof fn asks_are_enough(
   prove every name in usable { licenses.has(name) }
   prove every name in extended { gaps.keys().has(name) and licenses.has(name) }
   more_is_enough(terms, usable + extended, licenses)
-  prove every name in licenses { gaps.has(name) and would_suit(rules, text, wanted, name) }
+  prove every name in licenses { gaps.has(name) and would_suit(rules, goal, wanted, name) }
 }
 
-proof fn closing_the_gap(rules: Clearance, text: Version, name: Text, gap: Gap, granted: [Ask]) {
-  require is_expected_gap(rules, text, name, gap), is_closed(gap) or granted.has(:exception(gap))
-  claim would_suit(rules, text, granted, name)
+proof fn closing_the_gap(rules: Clearance, goal: Goal, name: Text, gap: Gap, granted: [Ask]) {
+  require is_expected_gap(rules, goal, name, gap), is_closed(gap) or granted.has(:exception(gap))
+  claim would_suit(rules, goal, granted, name)
 }
 
 proof fn asks_are_needed(
   rules: Clearance,
-  text: Version,
+  goal: Goal,
   terms: Terms,
   gaps: Map<Text, Gap>,
   usable: [Text],
   extended: [Text],
   wanted: [Ask],
 ) {
-  require is_worked_out(rules, text, terms, gaps, usable, extended, wanted)
+  require is_worked_out(rules, goal, terms, gaps, usable, extended, wanted)
   require every name in extended { is_essential(terms, usable + extended, name) }
-  claim needs_all(rules, text, wanted)
+  claim needs_all(rules, goal, wanted)
 
   prove every ask in wanted { not covers([], ask) }
   prove every granted: List<Ask> {
-    if would_clear(rules, text, granted) and every ask in granted { covers(wanted, ask) } {
+    if would_clear(rules, goal, granted) and every ask in granted { covers(wanted, ask) } {
       every ask in wanted { covers(granted, ask) }
     }
   } by {
     prove every name, gap in gaps {
-      if would_suit(rules, text, granted, name) {
+      if would_suit(rules, goal, granted, name) {
         covers(granted, :exception(gap)) and (usable + extended).has(name)
       }
     } by {
@@ -112,18 +112,18 @@ proof fn asks_are_needed(
       prove if gap.unmet_obligations.first() is some(word) { waives(wanted, name, word) }
     }
 
-    prove every name in extended { would_suit(rules, text, granted, name) }
+    prove every name in extended { would_suit(rules, goal, granted, name) }
   }
 }
 
 // The requests are about these texts alone, and are just enough for each.
-spec fn are_for(rules: Clearance, texts: [Version], requests: [Request]) -> Bool {
-  (every text in texts {
-    would_clear(rules, text, asks_about(requests, text.work))
-      and needs_all(rules, text, asks_about(requests, text.work))
+spec fn are_for(rules: Clearance, goals: [Goal], requests: [Request]) -> Bool {
+  (every goal in goals {
+    would_clear(rules, goal, asks_about(requests, goal.text.work))
+      and needs_all(rules, goal, asks_about(requests, goal.text.work))
   })
     and every request in requests {
-      any text in texts { text.work == request.work }
+      any goal in goals { goal.text.work == request.work }
     }
 }
 
@@ -137,41 +137,4 @@ proof fn adding_a_work(requests: [Request], more: [Request], work: Text, wanted:
   }
 
   prove requests.filter(request => request.work == work).size == 0
-}
-
-proof fn one_version_will_do(found: Survey, wanting: [Version], requests: [Request]) {
-  require are_for(found.rules, wanting, requests)
-  require every text in wanting { found.unfit.has(text) }
-  require every text in found.unfit {
-    wanting.has(text) or wanting.has(Version { ..text, is_translated: true })
-  }
-
-  claim are_just_enough(found.rules, found.texts, requests)
-  claim requests.is_empty() == found.unfit.is_empty()
-
-  prove every text in found.texts {
-    would_clear(found.rules, text, asks_about(requests, text.work))
-  } by {
-    fit_needs_nothing(found.rules, text, asks_about(requests, text.work))
-    translating_needs_more(found.rules, text, asks_about(requests, text.work))
-  }
-
-  if wanting.first() is some(text) {
-    unfit_needs_something(found.rules, text, asks_about(requests, text.work))
-  }
-}
-
-proof fn fit_needs_nothing(rules: Clearance, text: Version, granted: [Ask]) {
-  claim cannot_be_cleared(rules, text, false) or would_clear(rules, text, granted)
-}
-
-proof fn unfit_needs_something(rules: Clearance, text: Version, granted: [Ask]) {
-  require cannot_be_cleared(rules, text, false), would_clear(rules, text, granted)
-  claim granted.size > 0
-}
-
-proof fn translating_needs_more(rules: Clearance, text: Version, granted: [Ask]) {
-  claim if would_clear(rules, Version { ..text, is_translated: true }, granted) {
-    would_clear(rules, text, granted)
-  }
 }
