@@ -5,7 +5,7 @@ import ./clearance { Changes, Clearance }
 import ./contents { Version, holds, is_rooted }
 import ./corpus { Corpus }
 import ./prospects
-import ./requests { Request, aim_at_the_best, may_ask }
+import ./requests { Request, aim_at_the_best, may_request }
 import ./survey {
   Reason, Retained, Survey, cites_its_grants, has_first_choice, is_lawful, is_to_blame, keeps,
   licenses_for,
@@ -127,7 +127,7 @@ pub fn decide(corpus: Corpus, edition: Edition, document: Str) -> Decision {
   }
 
   claim aim_at_the_best(rules, root, result.requests)
-  claim every request in result.requests { may_ask(rules, request.work, request.ask) }
+  claim every request in result.requests { may_request(rules, request) }
 
   found = Survey(Clearance { corpus, edition }, document)
   if found.barred.has(found.root) {

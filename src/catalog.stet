@@ -41,6 +41,7 @@ pub data Entry is Json {
   terms: Text? = none,
   translation_of: Name? = none,
   excerpts: List<Excerpt> = [],
+  untraceable: Bool = false,  // the curators have given up on finding its owner
 }
 
 // A named passage that's taken from another work.

@@ -121,8 +121,10 @@ pub fn Clearance.gap(self, id: Str, license: License, changes: Changes) -> Gap {
   gap
 }
 
-// Whether the work's owner has refused any part of this, for this edition.
-pub fn Clearance.is_refused(self, id: Str, gap: Gap) -> Bool {
+// Whether any part of this can't be requested, because the work's owner can't be found or has
+// refused it for this edition.
+pub fn Clearance.is_ruled_out(self, id: Str, gap: Gap) -> Bool {
+  if @corpus.is_untraceable(id) { return gap.size() > 0 }
   @corpus.answers_about(id)
     .any(answer => @heeds(answer, gap.license, :refused) and gap.is_named_in(answer))
 }

@@ -20,7 +20,13 @@ pub type Corpus {
   claim every _, work in @works { has_distinct_passages(work) }
 
 // A work may refer to one that isn't listed, whose terms are then unknown.
-pub data Work { source: Text, terms: Terms?, translation_of: Text?, excerpts: List<Excerpt> }
+pub data Work {
+  source: Text,
+  terms: Terms?,
+  translation_of: Text?,
+  excerpts: List<Excerpt>,
+  is_untraceable: Bool,
+}
 
 pub spec fn has_distinct_passages(work: Work) -> Bool {
   opaque
@@ -93,6 +99,7 @@ pub spec fn has_works(works: Map<Text, Work>, entries: [Entry]) -> Bool {
 pub spec fn Work.is_read_from(self, entry: Entry) -> Bool {
   @translation_of == entry.translation_of
     and @excerpts == entry.excerpts
+    and @is_untraceable == entry.untraceable
     and (standard_spelling(entry.source) returns _ and @source == standard_spelling(entry.source))
     and if entry.terms is some(text) and not text.is_blank() {
       terms.parse(text) returns stated and @terms == stated
@@ -129,6 +136,10 @@ pub fn Corpus.new(given: Catalog) -> Corpus fails Invalid {
 pub fn Corpus.answers_about(self, id: Str) -> [Answer] {
   group = @answers.get(id) else return []
   group
+}
+
+pub fn Corpus.is_untraceable(self, id: Str) -> Bool {
+  @works.get(id) is some(work) and work.is_untraceable
 }
 
 fn index_licenses(listed: [License]) -> Map<Text, License> fails Invalid {
@@ -171,6 +182,7 @@ fn read_work(entry: Entry) -> Work fails Invalid {
     terms: read_terms(entry),
     translation_of: entry.translation_of,
     excerpts: entry.excerpts,
+    is_untraceable: entry.untraceable,
   }
 }
 

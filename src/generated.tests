@@ -46,6 +46,8 @@ pub fn any_catalog(seed: u64, number: Int) -> Catalog {
       answer = any_answer(edit rng, entries) else continue
       if not answers.any(other => contradict(answer, other)) { answers.push(answer) }
     }
+
+    for edit entry in entries { entry.untraceable = rng.chance(0.15) }
   }
 
   Catalog {
@@ -125,6 +127,15 @@ fn one_of(edit rng: Rng, words: [Text]) -> Text { words[rng.below(words.size)] }
 
 fn some_of(edit rng: Rng, words: [Text], chance: F64) -> List<Text> {
   words.filter(_ => rng.chance(chance))
+}
+
+// The same catalog, with a row left out of its table, so that works often share a missing license.
+pub fn without_license(given: Catalog, name: Str) -> Catalog {
+  Catalog {
+    ..given,
+    licenses: given.licenses.filter(license => license.name != name),
+    answers: given.answers.filter(answer => answer.license != name),
+  }
 }
 
 // Bits of a report, and what else could make a name hard to pick out of a line.

@@ -5,7 +5,7 @@ import ./catalog { Answer, Catalog, Edition, Entry, Excerpt, License, Outcome }
 import ./clearance { Gap }
 import ./contents { Version }
 import ./corpus { Corpus }
-import ./generated { any_catalog }
+import ./generated { any_catalog, without_license }
 import ./requests { Ask, Request }
 import ./review { Petition }
 import ./samples { academic, catalog_of, open }
@@ -393,6 +393,7 @@ fn Model.outcome(self, document: Str) -> List<(Part, Bool)> {
 
 // Whether a request for a single permission or waiver, or for something unknown, may be made.
 fn Model.may_request(self, piece: Request) -> Bool {
+  if @entry((piece.work, false)) is some(entry) and entry.untraceable { return false }
   :exception(gap) = piece.ask else return true
   refused = @answers((piece.work, false), :refused).flat_map(points_of)
   not points(gap.license, gap.missing_permissions, gap.unmet_obligations)
@@ -430,8 +431,24 @@ fn Model.all_requests(self) -> List<Request> {
   smallest_pieces(requests).filter(piece => @may_request(piece))
 }
 
+// A row in the table helps every work, but it can only be requested for one that would be kept. So
+// this tries each set of rows, and takes the largest that can all be requested.
 fn Model.best_outcome(self, document: Str) -> List<(Part, Bool)> {
-  @granting(@all_requests()).outcome(document)
+  all = @all_requests()
+  var choices: List<List<Ask>> = [[]]
+  for row in Set.of(all.map(each => each.ask).filter(ask => ask is :license_entry(_))) {
+    choices.append(choices.map(rows => rows + [row]))
+  }
+
+  for rows in choices.sorted_by(rows => -rows.size) {
+    granted = all.filter(each => each.ask is not :license_entry(_) or rows.has(each.ask))
+    outcome = @granting(granted).outcome(document)
+    if rows.all(ask => outcome.any(((part, _)) => all.has(Request { work: part.0, ask }))) {
+      return outcome
+    }
+  }
+
+  panic("it can do without any rows")
 }
 
 fn expect_requests(model: Model, document: Str) {
@@ -445,7 +462,8 @@ fn expect_requests(model: Model, document: Str) {
   expect after.retained.map(kept => (kept.text, not kept.is_cut))
     == best.map(((part, is_whole)) => (version(part), is_whole))
   expect after.requests == []
-  if model.given.answers.all(answer => answer.outcome is :granted) {
+  if model.given.answers.all(answer => answer.outcome is :granted)
+      and not granted.given.documents.any(entry => entry.untraceable) {
     expect granted.is_whole((document, false)) and after.verdict == :admit
   }
 
@@ -467,6 +485,13 @@ test "a document's requests are enough, and each is needed" (sketches: [Sketch; 
 
 test "requests are enough and needed, whatever the table and the terms" (seed: u64) {
   given = any_catalog(seed, each(0..20))
+  for entry in given.documents {
+    expect_requests(Model { given, edition: given.editions[0] }, entry.id)
+  }
+}
+
+test "requests are enough and needed when works share a missing license" (seed: u64) {
+  given = without_license(any_catalog(seed, each(0..10)), "K")
   for entry in given.documents {
     expect_requests(Model { given, edition: given.editions[0] }, entry.id)
   }
@@ -499,6 +524,6 @@ test "a work's requests ask for as little as any of its options would" (seed: u6
       points(gap.license, gap.missing_permissions, gap.unmet_obligations)
     })
 
-    expect asked == (least else [])
+    expect asked == if entry.untraceable { [] } else { least else [] }
   }
 }

@@ -1,5 +1,5 @@
 // A document's best outcome: the one it would get if all that may still be requested were granted.
-import ./clearance { Changes, Clearance }
+import ./clearance { Changes, Clearance, has_known_terms }
 import ./contents { Version, holds, is_rooted, translates }
 import ./corpus { Corpus }
 import ./survey { Survey }
@@ -30,7 +30,8 @@ pub spec fn includes_whole(goals: [Goal], text: Version) -> Bool {
   any goal in goals { goal.text == text and not goal.is_cut }
 }
 
-// The text's terms can be met without anything that may not be requested.
+// The text's terms can be met without anything that's ruled out, if what's unknown turns out to
+// suit.
 pub spec fn is_attainable(rules: Clearance, goal: Goal) -> Bool {
   opaque
 
@@ -47,6 +48,7 @@ pub spec fn is_attainable(rules: Clearance, goal: Goal) -> Bool {
 pub spec fn could_suit(rules: Clearance, goal: Goal, name: Str) -> Bool {
   id = goal.text.work
   license = rules.corpus.licenses.get(name) else return true
+  if rules.corpus.is_untraceable(id) { return rules.suits(id, license, goal.changes()) }
   every answer in rules.corpus.answers_about(id) {
     if rules.heeds(answer, name, :refused) {
       (every use in answer.permissions {
@@ -59,8 +61,15 @@ pub spec fn could_suit(rules: Clearance, goal: Goal, name: Str) -> Bool {
   }
 }
 
+// An untraceable work's unknown terms are out of reach, since nobody may ask about them.
 pub spec fn is_within_reach(rules: Clearance, goals: [Goal]) -> Bool {
-  is_outcome(rules.corpus, goals) and every goal in goals { is_attainable(rules, goal) }
+  is_outcome(rules.corpus, goals) and every goal in goals {
+    is_attainable(rules, goal) and not is_lost(rules.corpus, goal.text.work)
+  }
+}
+
+pub spec fn is_lost(corpus: Corpus, id: Str) -> Bool {
+  corpus.is_untraceable(id) and not has_known_terms(corpus, id)
 }
 
 // This outcome has only texts that the document leads to. No outcome within reach keeps a text that
@@ -89,23 +98,29 @@ pub spec fn has_no_setbacks(rules: Clearance) -> Bool {
 }
 
 // Returns the texts that the best outcome keeps, nearest first, or none of them if it's exclusion.
-pub fn best_outcome(found: Survey) -> List<Goal> {
+// Unknown terms are taken to suit, except those of the works that are given up.
+pub fn best_outcome(found: Survey, given_up: Set<Text>) -> List<Goal> {
+  proved require every id in given_up { is_lost(found.rules.corpus, id) }
   claim is_best(found.rules, found.root, result)
   claim if has_no_setbacks(found.rules) { includes_whole(result, found.root) }
 
   rules = found.rules
-  hopeless = found.unfit.filter(text => not can_attain(rules, Goal { text, is_cut: false }))
+  hopeless = found.unfit.filter(text => is_hopeless(rules, Goal { text, is_cut: false }, given_up))
   if hopeless.is_empty() { return found.texts.map(text => Goal { text, is_cut: false }) }
 
   // These follow the same rules as a survey's.
   links = contents.links_from(rules.corpus, found.texts)
   tainted = contents.leading_to(hopeless, links)
-  stuck = tainted.keys().filter(text => not can_attain(rules, Goal { text, is_cut: true }))
+  stuck = tainted.keys().filter(text => is_hopeless(rules, Goal { text, is_cut: true }, given_up))
   barred = contents.leading_to(stuck, links.filter(link => link.is_translation(rules.corpus)))
   if barred.has(found.root) { return [] }
 
   contents.everything_in(rules.corpus, found.root, skipped: barred)
     .map(text => Goal { text, is_cut: tainted.has(text) })
+}
+
+fn is_hopeless(rules: Clearance, goal: Goal, given_up: Set<Text>) -> Bool {
+  given_up.has(goal.text.work) or not can_attain(rules, goal)
 }
 
 fn can_attain(rules: Clearance, goal: Goal) -> Bool {
@@ -118,12 +133,13 @@ fn can_attain(rules: Clearance, goal: Goal) -> Bool {
 
 // Whether anything limits what may be requested about a work.
 pub fn has_setback(rules: Clearance, id: Str) -> Bool {
-  rules.corpus.answers_about(id).any(answer => rules.heeds(answer, answer.license, :refused))
+  rules.corpus.is_untraceable(id)
+    or rules.corpus.answers_about(id).any(answer => rules.heeds(answer, answer.license, :refused))
 }
 
 fn may_come_to_suit(rules: Clearance, goal: Goal, name: Str) -> Bool {
   claim result == could_suit(rules, goal, name)
 
   license = rules.corpus.licenses.get(name) else return true
-  not rules.is_refused(goal.text.work, rules.gap(goal.text.work, license, goal.changes()))
+  not rules.is_ruled_out(goal.text.work, rules.gap(goal.text.work, license, goal.changes()))
 }

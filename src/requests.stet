@@ -1,6 +1,7 @@
 // The permissions worth requesting: those that together would give a document its best outcome.
 import ./clearance { Clearance, Gap }
 import ./contents { Version }
+import ./corpus { Corpus }
 import ./prospects { Goal, has_no_setbacks, includes_whole, is_best }
 import ./survey { Survey, cannot_be_cleared }
 import ./terms { Terms, more_is_enough }
@@ -95,28 +96,70 @@ pub spec fn are_just_enough(rules: Clearance, goals: [Goal], requests: [Request]
     }
 }
 
+// The requests are all that's needed, apart from what an untraceable work needs. That can only be a
+// row in the table which is requested for another work.
+pub spec fn stand_for(corpus: Corpus, requests: [Request], needed: [Request]) -> Bool {
+  requests == needed.filter(need => not corpus.is_untraceable(need.work)) and every need in needed {
+    if corpus.is_untraceable(need.work) {
+      need.ask is :license_entry(_) and any request in requests { request.ask == need.ask }
+    }
+  }
+}
+
 // The requests are just enough for the document's best outcome. With nothing to limit them, that's
 // the whole document.
 pub spec fn aim_at_the_best(rules: Clearance, root: Version, requests: [Request]) -> Bool {
   any best: List<Goal> {
     is_best(rules, root, best)
-      and are_just_enough(rules, best, requests)
       and (includes_whole(best, root) or not has_no_setbacks(rules))
+      and any needed: List<Request> {
+        are_just_enough(rules, best, needed) and stand_for(rules.corpus, requests, needed)
+      }
   }
 }
 
-pub spec fn may_ask(rules: Clearance, id: Str, ask: Ask) -> Bool {
-  ask is not :exception(gap) or not rules.is_refused(id, gap)
+pub spec fn is_allowed(rules: Clearance, id: Str, ask: Ask) -> Bool {
+  ask is not :exception(gap) or not rules.is_ruled_out(id, gap)
+}
+
+pub spec fn may_request(rules: Clearance, request: Request) -> Bool {
+  not rules.corpus.is_untraceable(request.work) and is_allowed(rules, request.work, request.ask)
 }
 
 pub fn for_document(found: Survey) -> List<Request> {
   claim aim_at_the_best(found.rules, found.root, result)
-  claim every request in result { may_ask(found.rules, request.work, request.ask) }
+  claim every request in result { may_request(found.rules, request) }
   claim if found.unfit.is_empty() { result.is_empty() }
   claim if has_no_setbacks(found.rules) and result.is_empty() { found.unfit.is_empty() }
 
   if found.unfit.is_empty() { return [] }
-  for_goals(found.rules, still_lacking(found, prospects.best_outcome(found)))
+
+  // Giving up on one work can lose the text that another was counting on, so this may take a few
+  // rounds.
+  corpus = found.rules.corpus
+  var given_up = Set<Text>()
+  loop {
+    best = prospects.best_outcome(found, given_up)
+    needed = for_goals(found.rules, still_lacking(found, best))
+    stranded = stranded_works(corpus, needed)
+    if stranded.is_empty() {
+      return needed.filter(need => not corpus.is_untraceable(need.work))
+    }
+
+    given_up.extend(stranded)
+  }
+}
+
+// Returns the untraceable works that need something which no other work's request would supply.
+fn stranded_works(corpus: Corpus, needed: [Request]) -> List<Text> {
+  unasked = needed.filter(need => corpus.is_untraceable(need.work))
+  if unasked.is_empty() { return [] }
+  rows = Set.of(
+    needed
+      .filter(need => need.ask is :license_entry(_) and not corpus.is_untraceable(need.work))
+      .map(need => need.ask)
+  )
+  unasked.filter(need => not rows.has(need.ask)).map(need => need.work)
 }
 
 // Returns the goals that can't be met as things stand, with one for each work.
@@ -139,7 +182,7 @@ fn for_goals(rules: Clearance, goals: [Goal]) -> List<Request> {
   }
 
   claim are_for(rules, goals, result)
-  claim every request in result { may_ask(rules, request.work, request.ask) }
+  claim every request in result { is_allowed(rules, request.work, request.ask) }
 
   var requests = List<Request>()
   for at, goal in goals {
@@ -158,15 +201,15 @@ fn for_goals(rules: Clearance, goals: [Goal]) -> List<Request> {
 fn asks(rules: Clearance, goal: Goal) -> List<Ask> {
   claim would_clear(rules, goal, result)
   claim needs_all(rules, goal, result)
-  claim every ask in result { may_ask(rules, goal.text.work, ask) }
+  claim every ask in result { is_allowed(rules, goal.text.work, ask) }
 
   work = rules.corpus.works.get(goal.text.work) else return [:listing]
   terms = work.terms else return [:terms]
   gaps = expected_gaps(rules, goal, terms)
   unknown = gaps.keys().filter(name => not rules.corpus.licenses.has(name))
   usable = gaps.keys().filter(name => gaps[name].size() == 0)
-  refused = gaps.keys().filter(name => rules.is_refused(goal.text.work, gaps[name]))
-  extended = licenses_to_extend(terms, usable, refused, gaps)
+  ruled_out = gaps.keys().filter(name => rules.is_ruled_out(goal.text.work, gaps[name]))
+  extended = licenses_to_extend(terms, usable, ruled_out, gaps)
   wanted =
     unknown.map(name => Ask.license_entry(name)) + extended.map(name => Ask.exception(gaps[name]))
   proof asks_are_enough(rules, goal, terms, gaps, usable, extended, wanted)
@@ -196,17 +239,18 @@ fn expected_gaps(rules: Clearance, goal: Goal, terms: Terms) -> Map<Text, Gap> {
 fn licenses_to_extend(
   terms: Terms,
   usable: [Text],
-  refused: [Text],
+  ruled_out: [Text],
   gaps: Map<Text, Gap>,
 ) -> List<Text> {
   claim every name in result {
-    terms.mentions(name) and not usable.has(name) and not refused.has(name)
+    terms.mentions(name) and not usable.has(name) and not ruled_out.has(name)
   }
 
   claim terms.is_met_by(usable + result)
   claim every name in result { is_essential(terms, usable + result, name) }
 
-  near = nearest(terms, refused, gaps) else panic("the best outcome needs nothing that was refused")
+  near =
+    nearest(terms, ruled_out, gaps) else panic("the best outcome needs nothing that's ruled out")
   candidates = near.filter(name => not usable.has(name))
   proof more_is_enough(terms, near, usable + candidates)
 
@@ -244,24 +288,24 @@ spec fn is_essential(terms: Terms, available: [Text], essential: Str) -> Bool {
   }
 }
 
-// Returns licenses that meet the terms, or none if that takes a refused one. Among alternatives, it
-// takes the first with the least to ask.
-fn nearest(terms: Terms, refused: [Text], gaps: Map<Text, Gap>) -> List<Text>? {
+// Returns licenses that meet the terms, or none if that takes one that's ruled out. Among
+// alternatives, it takes the first with the least to ask.
+fn nearest(terms: Terms, ruled_out: [Text], gaps: Map<Text, Gap>) -> List<Text>? {
   claim if result is some(names) {
     terms.is_met_by(names)
-      and every name in names { terms.mentions(name) and not refused.has(name) }
+      and every name in names { terms.mentions(name) and not ruled_out.has(name) }
   }
 
   match terms {
-    :license(name) => if refused.has(name) { none } else { [name] }
+    :license(name) => if ruled_out.has(name) { none } else { [name] }
     :all_of(parts) => {
       var all = Set<Text>()
-      for part in parts { all.extend(try nearest(part, refused, gaps)) }
+      for part in parts { all.extend(try nearest(part, ruled_out, gaps)) }
 
       all.keys()
     }
     :one_of(parts) => {
-      options = parts.filter_map(part => nearest(part, refused, gaps))
+      options = parts.filter_map(part => nearest(part, ruled_out, gaps))
       options.min_by(names => names.sum(name => gaps[name].size()))
     }
   }

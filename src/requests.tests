@@ -1,5 +1,5 @@
 import ./catalog { Answer, Entry }
-import ./samples { answered, grant, only_in, open, refusal, work }
+import ./samples { answered, grant, only_in, open, refusal, untraceable, work }
 
 // The requests for the first of these works, in the open edition.
 fn wanted(works: [Entry], answers: [Answer] = []) -> List<Request> {
@@ -89,4 +89,31 @@ test "a work that may not be translated is still requested as it was written" {
   works = [work("a", "BY", ["c"], translates: "b"), work("b", "BY", ["c"]), work("c", "CLOSED")]
   expect wanted(works, [refusal("L", "c", "CLOSED", ["translate"])])
     == [exception("c", "CLOSED", ["share", "sell"])]
+}
+
+test "nothing is requested about an untraceable work, or for what it holds" {
+  lost = untraceable(work("b", each("NC", "", "X", "BY OR X"), ["c"]))
+  expect wanted([lost, work("c", "NC")]) == []
+  expect wanted([work("a", "ND", ["b"]), lost, work("c", "NC")]) == [exception("a", "ND", ["cut"])]
+}
+
+test "an untraceable work keeps what its license and its grants give" {
+  works = [untraceable(work("a", "NC", ["b"])), work("b", "NC")]
+  expect wanted(works, [grant("L", "a", "NC", ["sell"])]) == [exception("b", "NC", ["sell"])]
+}
+
+test "a row that's requested for another work also saves an untraceable one from being cut out" {
+  works = [work("a", "ND", ["b", "c"]), untraceable(work("b", "X")), work("c", "X")]
+  expect wanted(works) == [Request { work: "c", ask: :license_entry("X") }]
+}
+
+test "an untraceable work can't count on a row for a text that would go" {
+  works = [
+    work("a", "ND", ["b", "c"]),
+    untraceable(work("b", "X")),
+    untraceable(work("c", "Y", ["d"])),
+    work("d", "X"),
+  ]
+
+  expect wanted(works) == [exception("a", "ND", ["cut"])]
 }

@@ -52,3 +52,9 @@ test "an exception for a translation also helps the documents that quote the ori
   expect review.requests.map(petition => (petition.request.work, petition.documents))
     == [("song", ["a", "b", "c"]), ("poem", ["a", "b"]), ("song", ["a", "b"])]
 }
+
+test "a missing license isn't listed under an untraceable work" {
+  review = of_edition(corpus_of([samples.untraceable(work("a", "X")), work("b", "X")]), open)
+  expect review.requests.map(petition => (petition.request.work, petition.documents))
+    == [("b", ["b"])]
+}

@@ -65,3 +65,5 @@ pub fn refusal(ref: Str, id: Str, license: Str, permit: [Text], waive: [Text] = 
 }
 
 pub fn only_in(editions: [Text], answer: Answer) -> Answer { Answer { ..answer, editions } }
+
+pub fn untraceable(entry: Entry) -> Entry { Entry { ..entry, untraceable: true } }
