@@ -8,6 +8,7 @@ import subprocess
 LICENSES = [
     {"name": "BY", "permits": ["share", "sell", "adapt"], "needs_attribution": True},
     {"name": "NC", "permits": ["share", "adapt"], "needs_attribution": True},
+    {"name": "ND", "permits": ["share", "sell"], "needs_attribution": True},
 ]
 
 
@@ -21,7 +22,11 @@ def work(name, terms="BY", quotes=(), translates=None):
     }
 
 
-def review(documents, other_works):
+def answer(name, license, outcome, permission):
+    return {"ref": f"L-{name}", "work": name, "license": license, "outcome": outcome, "permissions": [permission]}
+
+
+def review(documents, other_works, answers=()):
     catalog = {
         "licenses": LICENSES,
         "to_translate": ["adapt"],
@@ -29,6 +34,7 @@ def review(documents, other_works):
         "editions": [{"name": "open", "uses": ["share", "sell"]}],
         "documents": documents,
         "other_works": other_works,
+        "answers": answers,
     }
     with open("catalog.json", "w") as file:
         file.write(json.dumps(catalog))
@@ -75,6 +81,24 @@ def tangled_excerpts(depth=50_000):
     assert len(decision["attributions"]) == 2 * depth
 
 
+def many_answers(count=50_000):
+    """Each document needs leave to cut a refused poem. Half have it, and the rest ask for it."""
+    documents = [work(f"d{n}", "ND", ["poem"]) for n in range(2 * count)]
+    grants = [answer(f"d{n}", "ND", "granted", "adapt") for n in range(count)]
+    result = review(documents, [work("poem", "NC")], grants + [answer("poem", "NC", "refused", "sell")])
+    assert [each["retained"][0]["grants"] for each in result["decisions"][:count]] == [[f"L-d{n}"] for n in range(count)]
+    assert [each["request"]["work"] for each in result["requests"]] == [f"d{n}" for n in range(count, 2 * count)]
+
+
+def deep_untraceable(depth=50_000):
+    """Every text around a quotation whose owner is lost has to be cut."""
+    works = [work(f"w{n}", "ND" if n else "BY", [f"w{n + 1}"]) for n in range(depth)]
+    [decision] = review(works[:1], works[1:] + [{**work(f"w{depth}", None), "untraceable": True}])["decisions"]
+    assert [each["work"] for each in decision["requests"]] == [f"w{n}" for n in range(1, depth)]
+
+
 many_documents()
 deep_translations()
 tangled_excerpts()
+many_answers()
+deep_untraceable()
