@@ -130,12 +130,15 @@ pub fn Clearance.is_ruled_out(self, id: Str, gap: Gap) -> Bool {
 }
 
 fn Clearance.gap_without_grants(self, license: License, changes: Changes) -> Gap {
-  var needed: List<Text> = copy @edition.uses
-  if changes.is_translated { needed.extend(@corpus.to_translate) }
-  if changes.is_cut { needed.extend(@corpus.to_cut) }
+  var missing = without(@edition.uses, license.permits)
+  if changes.is_translated {
+    missing = without(missing + @corpus.to_translate, license.permits)
+  }
+
+  if changes.is_cut { missing = without(missing + @corpus.to_cut, license.permits) }
   Gap {
     license: license.name,
-    missing_permissions: without(needed, license.permits),
+    missing_permissions: missing,
     unmet_obligations: without(license.obligations, @edition.accepts),
   }
 }

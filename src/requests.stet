@@ -141,31 +141,28 @@ pub fn for_document(found: Survey) -> List<Request> {
   loop {
     best = prospects.best_outcome(found, given_up)
     needed = for_goals(found.rules, still_lacking(found, best))
-    stranded = stranded_works(corpus, needed)
-    if stranded.is_empty() {
-      return needed.filter(need => not corpus.is_untraceable(need.work))
-    }
+    if not needed.any(need => corpus.is_untraceable(need.work)) { return needed }
 
+    requests = needed.filter(need => not corpus.is_untraceable(need.work))
+    stranded = stranded_works(corpus, needed, requests)
+    if stranded.is_empty() { return requests }
     given_up.extend(stranded)
   }
 }
 
 // Returns the untraceable works that need something which no other work's request would supply.
-fn stranded_works(corpus: Corpus, needed: [Request]) -> List<Text> {
-  unasked = needed.filter(need => corpus.is_untraceable(need.work))
-  if unasked.is_empty() { return [] }
-  rows = Set.of(
-    needed
-      .filter(need => need.ask is :license_entry(_) and not corpus.is_untraceable(need.work))
-      .map(need => need.ask)
-  )
-  unasked.filter(need => not rows.has(need.ask)).map(need => need.work)
+fn stranded_works(corpus: Corpus, needed: [Request], requests: [Request]) -> List<Text> {
+  rows = Set.of(requests.map(request => request.ask).filter(ask => ask is :license_entry(_)))
+  needed
+    .filter(need => corpus.is_untraceable(need.work) and not rows.has(need.ask))
+    .map(need => need.work)
 }
 
 // Returns the goals that can't be met as things stand, with one for each work.
-fn still_lacking(found: Survey, best: [Goal]) -> List<Goal> {
+fn still_lacking(found: Survey, take best: List<Goal>) -> List<Goal> {
   unfit = Set.of(found.unfit)
-  lacking = best.filter(goal => {
+  var lacking = best
+  lacking.retain(goal => {
     unfit.has(goal.text)
       or goal.is_cut and survey.licenses_for(found.rules, goal.text, true) is none
   })
@@ -173,7 +170,8 @@ fn still_lacking(found: Survey, best: [Goal]) -> List<Goal> {
   // Whatever clears a work in translation also clears it as it was written, so one request will do.
   // If it's cut as written, then it's cut in translation too.
   translated = Set.of(lacking.filter(goal => goal.text.is_translated).map(goal => goal.text.work))
-  lacking.filter(goal => goal.text.is_translated or not translated.has(goal.text.work))
+  lacking.retain(goal => goal.text.is_translated or not translated.has(goal.text.work))
+  lacking
 }
 
 fn for_goals(rules: Clearance, goals: [Goal]) -> List<Request> {
