@@ -112,13 +112,46 @@ pub fn Clearance.gap(self, id: Str, license: License, changes: Changes) -> Gap {
     == @suits(id, license, changes)
 
   var gap = @gap_without_grants(license, changes)
-  for answer in @corpus.answers_about(id) {
+  spec own = gap
+  answers = @corpus.answers_about(id)
+  for at, answer in answers {
+    invariant gap.license == license.name
+    invariant every use: Text {
+      gap.missing_permissions.has(use)
+        == (own.missing_permissions.has(use) and not any done in answers[..at] {
+          @heeds(done, license.name, :granted) and done.permissions.has(use)
+        })
+    }
+
+    invariant every obligation: Text {
+      gap.unmet_obligations.has(obligation)
+        == (own.unmet_obligations.has(obligation) and not any done in answers[..at] {
+          @heeds(done, license.name, :granted) and done.waivers.has(obligation)
+        })
+    }
+
     if not @heeds(answer, license.name, :granted) { continue }
     gap.missing_permissions.retain(use => not answer.permissions.has(use))
     gap.unmet_obligations.retain(obligation => not answer.waivers.has(obligation))
   }
 
+  prove @is_gap(gap, id, license, changes)
+  proof closed_gap_suits(self, gap, id, license, changes)
   gap
+}
+
+proof fn closed_gap_suits(rules: Clearance, gap: Gap, id: Str, license: License, changes: Changes) {
+  require rules.is_gap(gap, id, license, changes)
+  claim (gap.missing_permissions.is_empty() and gap.unmet_obligations.is_empty())
+    == rules.suits(id, license, changes)
+
+  prove if gap.missing_permissions.first() is some(use) {
+    rules.needs(use, changes) and not rules.permits(id, license, use)
+  }
+
+  prove if gap.unmet_obligations.first() is some(word) {
+    license.obligations.has(word) and not rules.settles(id, license, word)
+  }
 }
 
 // Whether any part of this can't be requested, because the work's owner can't be found or has
@@ -130,6 +163,13 @@ pub fn Clearance.is_ruled_out(self, id: Str, gap: Gap) -> Bool {
 }
 
 fn Clearance.gap_without_grants(self, license: License, changes: Changes) -> Gap {
+  claim result.license == license.name and every word: Text {
+    result.missing_permissions.has(word)
+        == (@needs(word, changes) and not license.permits.has(word))
+      and result.unmet_obligations.has(word)
+        == (license.obligations.has(word) and not @edition.accepts.has(word))
+  }
+
   var missing = without(@edition.uses, license.permits)
   if changes.is_translated {
     missing = without(missing + @corpus.to_translate, license.permits)
@@ -210,12 +250,15 @@ pub spec fn Clearance.relies_on(
 pub fn Clearance.grants_for(self, id: Str, changes: Changes, licenses: [Text]) -> List<Text> {
   claim @relies_on(result, id, changes, licenses)
 
-  var refs = Set<Text>()
-  for answer in @corpus.answers_about(id) {
-    if licenses.has(answer.license) and @is_needed(answer, changes) { refs.add(answer.ref) }
+  needed = @corpus.answers_about(id)
+    .filter(answer => licenses.has(answer.license) and @is_needed(answer, changes))
+  prove every answer in @corpus.answers_about(id) {
+    needed.has(answer) == any name in licenses { @supplies(answer, name, changes) }
   }
 
-  refs.keys()
+  refs = Set.of(needed.map(answer => answer.ref)).keys()
+  prove every answer in needed { refs.has(answer.ref) }
+  refs
 }
 
 fn Clearance.is_needed(self, answer: Answer, changes: Changes) -> Bool {

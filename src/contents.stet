@@ -7,6 +7,8 @@ import ./corpus { Corpus }
 // and not the other, so the two are judged separately.
 pub data Version { work: Text, is_translated: Bool = false }
 
+pub spec fn Version.in_translation(self) -> Version { Version { work: @work, is_translated: true } }
+
 pub spec fn translates(corpus: Corpus, outer: Version, inner: Version) -> Bool {
   inner.is_translated
     and corpus.works.get(outer.work) is some(work)
@@ -69,16 +71,19 @@ pub fn everything_in(
   claim every outer in result { is_followed(corpus, outer, result, skipped) }
   claim is_rooted(corpus, root, result)
   claim every text in result { text == root or not skipped.has(text) }
+  claim are_distinct(result)
 
   var found: List<Version> = [root], seen = Set.of([root]), next = 0
   while next < found.size {
     invariant every text in seen { found.has(text) }
+    invariant are_distinct(found) and every text in found { seen.has(text) }
     invariant every at in 0..next { is_followed(corpus, found[at], found, skipped) }
 
     spec before = found
     inners = parts(corpus, found[next])
     for done, inner in inners {
       invariant every text in seen { found.has(text) }
+      invariant are_distinct(found) and every text in found { seen.has(text) }
       invariant every text in inners[..done] { found.has(text) or skipped.has(text) }
       invariant every at in before.size..found.size {
         inners.has(found[at]) and not skipped.has(found[at])
@@ -91,6 +96,12 @@ pub fn everything_in(
   }
 
   found
+}
+
+pub spec fn are_distinct(texts: [Version]) -> Bool {
+  every at, text in texts {
+    every earlier in 0..at { texts[earlier] != text }
+  }
 }
 
 pub spec fn is_followed(

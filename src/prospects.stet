@@ -1,8 +1,13 @@
 // A document's best outcome: the one it would get if all that may still be requested were granted.
 import ./clearance { Changes, Clearance, has_known_terms }
-import ./contents { Version, holds, is_rooted, translates }
+import ./contents {
+  Link, Version, all_lead_to, are_distinct, holds, is_rooted, stays_clear, translates,
+}
 import ./corpus { Corpus }
 import ./survey { Survey }
+import ./terms { more_is_enough }
+
+part proofs/prospects
 
 // A text that an outcome keeps, and whether anything is removed from it, at any depth.
 pub data Goal { text: Version, is_cut: Bool }
@@ -97,30 +102,81 @@ pub spec fn has_no_setbacks(rules: Clearance) -> Bool {
   every id: Text { not has_setback(rules, id) }
 }
 
+// Each goal is for a different one of the document's texts. A work that's cut as it was written is
+// cut in translation too.
+pub spec fn are_goals_in(found: Survey, goals: [Goal]) -> Bool {
+  every at, goal in goals {
+    found.texts.has(goal.text)
+      and not (goal.is_cut and includes_whole(goals, goal.text.in_translation()))
+      and every earlier in 0..at { goals[earlier].text != goal.text }
+  }
+}
+
 // Returns the texts that the best outcome keeps, nearest first, or none of them if it's exclusion.
 // Unknown terms are taken to suit, except those of the works that are given up.
 pub fn best_outcome(found: Survey, given_up: Set<Text>) -> List<Goal> {
   proved require every id in given_up { is_lost(found.rules.corpus, id) }
   claim is_best(found.rules, found.root, result)
-  claim if has_no_setbacks(found.rules) { includes_whole(result, found.root) }
+  claim are_goals_in(found, result)
+  claim if has_no_setbacks(found.rules) {
+    every text in found.texts { includes_whole(result, text) }
+  }
 
   rules = found.rules
-  hopeless = found.unfit.filter(text => is_hopeless(rules, Goal { text, is_cut: false }, given_up))
-  if hopeless.is_empty() { return found.texts.map(text => Goal { text, is_cut: false }) }
+  hopeless = hopeless_among(rules, found.unfit, given_up, is_cut: false)
+  if hopeless.is_empty() {
+    whole = found.texts.map(text => Goal { text, is_cut: false })
+    proof whole_is_best(found, whole)
+    return whole
+  }
+
+  proof hopeless_means_setback(rules, Goal { text: hopeless[0], is_cut: false }, given_up)
 
   // These follow the same rules as a survey's.
   links = contents.links_from(rules.corpus, found.texts)
   tainted = contents.leading_to(hopeless, links)
-  stuck = tainted.keys().filter(text => is_hopeless(rules, Goal { text, is_cut: true }, given_up))
-  barred = contents.leading_to(stuck, links.filter(link => link.is_translation(rules.corpus)))
-  if barred.has(found.root) { return [] }
+  stuck = hopeless_among(rules, tainted.keys(), given_up, is_cut: true)
+  translations = links.filter(link => link.is_translation(rules.corpus))
+  barred = contents.leading_to(stuck, translations)
 
-  contents.everything_in(rules.corpus, found.root, skipped: barred)
-    .map(text => Goal { text, is_cut: tainted.has(text) })
+  proof contents.stays_within(tainted, barred.keys(), stuck, translations)
+  proof nothing_does_better(rules, given_up, hopeless, links, tainted, stuck, translations, barred)
+  proof translation_is_tainted_too(found, given_up, hopeless, links, tainted)
+  what_remains(found, tainted, barred)
 }
 
-fn is_hopeless(rules: Clearance, goal: Goal, given_up: Set<Text>) -> Bool {
-  given_up.has(goal.text.work) or not can_attain(rules, goal)
+fn what_remains(found: Survey, tainted: Set<Version>, barred: Set<Version>) -> List<Goal> {
+  proved require spreads_outward(found, tainted, barred)
+  proved require is_unavoidable(found.rules, tainted, barred)
+  proved require carries_into_translation(found, tainted)
+  claim is_best(found.rules, found.root, result)
+  claim are_goals_in(found, result)
+
+  if barred.has(found.root) {
+    proof exclusion_is_best(found, tainted, barred)
+    return []
+  }
+
+  texts = contents.everything_in(found.rules.corpus, found.root, skipped: barred)
+  proof contents.has_all_rooted(found.rules.corpus, found.root, found.texts, texts)
+  goals = texts.map(text => Goal { text, is_cut: tainted.has(text) })
+  prove goals.map(goal => goal.text) == texts
+  prove every text in texts { includes(goals, text) }
+  proof remainder_is_best(found, tainted, barred, goals)
+  goals
+}
+
+fn hopeless_among(
+  rules: Clearance,
+  texts: [Version],
+  given_up: Set<Text>,
+  is_cut: Bool,
+) -> List<Version> {
+  claim every text: Version {
+    result.has(text) == (texts.has(text) and is_hopeless(rules, Goal { text, is_cut }, given_up))
+  }
+
+  texts.filter(text => given_up.has(text.work) or not can_attain(rules, Goal { text, is_cut }))
 }
 
 fn can_attain(rules: Clearance, goal: Goal) -> Bool {
@@ -128,7 +184,17 @@ fn can_attain(rules: Clearance, goal: Goal) -> Bool {
 
   if not has_setback(rules, goal.text.work) { return true }
   terms = rules.corpus.works[goal.text.work].terms else return true
-  terms.choose(terms.names().filter(name => may_come_to_suit(rules, goal, name))) is not none
+  open = terms.names().filter(name => may_come_to_suit(rules, goal, name))
+  prove every licenses: List<Text> {
+    if terms.is_met_by(licenses)
+        and every name in licenses { terms.mentions(name) and could_suit(rules, goal, name) } {
+      terms.is_met_by(open)
+    }
+  } by {
+    more_is_enough(terms, licenses, open)
+  }
+
+  terms.choose(open) is not none
 }
 
 // Whether anything limits what may be requested about a work.

@@ -4,6 +4,7 @@ import ./catalog { Answer, Catalog, Edition, Entry, License }
 import ./clearance { Clearance, has_known_terms }
 import ./contents { Version, translates }
 import ./corpus { Corpus }
+import ./requests { Request, may_request }
 import ./survey { Retained, is_lawful, keeps }
 import ./terms
 
@@ -222,4 +223,44 @@ proof fn cleared_is_allowed(given: Catalog, rules: Clearance, kept: Retained) {
   )
 
   claim catalog_allows(given, rules.edition, kept)
+}
+
+// The request asks for a permission or a waiver that this answer refused for this edition.
+spec fn repeats(request: Request, edition: Edition, answer: Answer) -> Bool {
+  answer.outcome is :refused
+    and answer.work == request.work
+    and (answer.editions is not some(named) or named.has(edition.name))
+    and request.ask is :exception(gap)
+    and answer.license == gap.license
+    and ((any word in answer.permissions { gap.missing_permissions.has(word) })
+      or any word in answer.waivers { gap.unmet_obligations.has(word) })
+}
+
+spec fn is_welcome(given: Catalog, edition: Edition, request: Request) -> Bool {
+  (every answer in given.answers { not repeats(request, edition, answer) })
+    and every entry in given.documents + given.other_works {
+      not (entry.untraceable and entry.id == request.work)
+    }
+}
+
+// Curators are never told to ask again for what was refused, or to find an owner they gave up on.
+pub proof fn no_letter_is_wasted(given: Catalog, edition: Edition, document: Text) {
+  claim if Corpus(given) returns corpus {
+    if decide(corpus, edition, document) returns decision {
+      every request in decision.requests { is_welcome(given, edition, request) }
+    }
+  }
+
+  if Corpus(given) returns corpus {
+    if decide(corpus, edition, document) returns decision {
+      prove every request in decision.requests { is_welcome(given, edition, request) } by {
+        allowed_is_welcome(given, Clearance { corpus, edition }, request)
+      }
+    }
+  }
+}
+
+proof fn allowed_is_welcome(given: Catalog, rules: Clearance, request: Request) {
+  require rules.corpus.is_read_from(given), may_request(rules, request)
+  claim is_welcome(given, rules.edition, request)
 }

@@ -1,8 +1,8 @@
 // The permissions worth requesting: those that together would give a document its best outcome.
-import ./clearance { Clearance, Gap }
+import ./clearance { Clearance, Gap, has_known_terms }
 import ./contents { Version }
 import ./corpus { Corpus }
-import ./prospects { Goal, has_no_setbacks, includes_whole, is_best }
+import ./prospects { Goal, are_goals_in, has_no_setbacks, includes_whole, is_best, is_lost }
 import ./survey { Survey, cannot_be_cleared }
 import ./terms { Terms, more_is_enough }
 
@@ -100,15 +100,19 @@ pub spec fn are_just_enough(rules: Clearance, goals: [Goal], requests: [Request]
 // row in the table which is requested for another work.
 pub spec fn stand_for(corpus: Corpus, requests: [Request], needed: [Request]) -> Bool {
   requests == needed.filter(need => not corpus.is_untraceable(need.work)) and every need in needed {
-    if corpus.is_untraceable(need.work) {
-      need.ask is :license_entry(_) and any request in requests { request.ask == need.ask }
-    }
+    not corpus.is_untraceable(need.work) or is_shared(need, requests)
   }
+}
+
+pub spec fn is_shared(need: Request, requests: [Request]) -> Bool {
+  need.ask is :license_entry(_) and any request in requests { request.ask == need.ask }
 }
 
 // The requests are just enough for the document's best outcome. With nothing to limit them, that's
 // the whole document.
 pub spec fn aim_at_the_best(rules: Clearance, root: Version, requests: [Request]) -> Bool {
+  opaque
+
   any best: List<Goal> {
     is_best(rules, root, best)
       and (includes_whole(best, root) or not has_no_setbacks(rules))
@@ -118,8 +122,10 @@ pub spec fn aim_at_the_best(rules: Clearance, root: Version, requests: [Request]
   }
 }
 
+// The ask is about terms that are unknown, or for something that isn't ruled out.
 pub spec fn is_allowed(rules: Clearance, id: Str, ask: Ask) -> Bool {
-  ask is not :exception(gap) or not rules.is_ruled_out(id, gap)
+  :exception(gap) = ask else return not has_known_terms(rules.corpus, id)
+  gap.size() > 0 and not rules.is_ruled_out(id, gap)
 }
 
 pub spec fn may_request(rules: Clearance, request: Request) -> Bool {
@@ -132,34 +138,77 @@ pub fn for_document(found: Survey) -> List<Request> {
   claim if found.unfit.is_empty() { result.is_empty() }
   claim if has_no_setbacks(found.rules) and result.is_empty() { found.unfit.is_empty() }
 
-  if found.unfit.is_empty() { return [] }
+  if found.unfit.is_empty() {
+    proof fit_needs_no_requests(found)
+    return []
+  }
 
   // Giving up on one work can lose the text that another was counting on, so this may take a few
   // rounds.
   corpus = found.rules.corpus
   var given_up = Set<Text>()
   loop {
+    invariant every id in given_up { is_lost(corpus, id) }
+
     best = prospects.best_outcome(found, given_up)
-    needed = for_goals(found.rules, still_lacking(found, best))
-    if not needed.any(need => corpus.is_untraceable(need.work)) { return needed }
+    spec goals = best
+    needed = needed_for(found, best)
+    if not needed.any(need => corpus.is_untraceable(need.work)) {
+      proof aims_well(found, goals, needed, needed)
+      return needed
+    }
 
     requests = needed.filter(need => not corpus.is_untraceable(need.work))
     stranded = stranded_works(corpus, needed, requests)
-    if stranded.is_empty() { return requests }
+    if stranded.is_empty() {
+      proof aims_well(found, goals, needed, requests)
+      return requests
+    }
+
     given_up.extend(stranded)
   }
 }
 
 // Returns the untraceable works that need something which no other work's request would supply.
 fn stranded_works(corpus: Corpus, needed: [Request], requests: [Request]) -> List<Text> {
+  claim every id in result {
+    corpus.is_untraceable(id) and any need in needed { need.work == id }
+  }
+
+  claim if result.is_empty() {
+    every need in needed {
+      not corpus.is_untraceable(need.work) or is_shared(need, requests)
+    }
+  }
+
   rows = Set.of(requests.map(request => request.ask).filter(ask => ask is :license_entry(_)))
   needed
     .filter(need => corpus.is_untraceable(need.work) and not rows.has(need.ask))
     .map(need => need.work)
 }
 
-// Returns the goals that can't be met as things stand, with one for each work.
+// Returns what it would take to meet these goals, whether or not there's an owner to ask.
+fn needed_for(found: Survey, take best: List<Goal>) -> List<Request> {
+  proved require are_goals_in(found, best)
+  claim are_just_enough(found.rules, old best, result)
+  claim every need in result { is_allowed(found.rules, need.work, need.ask) }
+
+  spec goals = best
+  wanting = one_for_each_work(still_lacking(found, best))
+  needed = for_goals(found.rules, wanting)
+  proof one_version_will_do(found, goals, wanting, needed)
+  needed
+}
+
+// Returns the goals that can't be met as things stand.
 fn still_lacking(found: Survey, take best: List<Goal>) -> List<Goal> {
+  proved require are_goals_in(found, best)
+  claim have_distinct_texts(result)
+  claim every goal in result { (old best).has(goal) }
+  claim every goal in old best {
+    result.has(goal) or not cannot_be_cleared(found.rules, goal.text, goal.is_cut)
+  }
+
   unfit = Set.of(found.unfit)
   var lacking = best
   lacking.retain(goal => {
@@ -167,18 +216,26 @@ fn still_lacking(found: Survey, take best: List<Goal>) -> List<Goal> {
       or goal.is_cut and survey.licenses_for(found.rules, goal.text, true) is none
   })
 
-  // Whatever clears a work in translation also clears it as it was written, so one request will do.
-  // If it's cut as written, then it's cut in translation too.
-  translated = Set.of(lacking.filter(goal => goal.text.is_translated).map(goal => goal.text.work))
-  lacking.retain(goal => goal.text.is_translated or not translated.has(goal.text.work))
   lacking
 }
 
-fn for_goals(rules: Clearance, goals: [Goal]) -> List<Request> {
-  proved require every at, goal in goals {
-    every earlier in 0..at { goals[earlier].text.work != goal.text.work }
+// Whatever clears a work in translation also clears it as it was written, so one request will do.
+fn one_for_each_work(take goals: List<Goal>) -> List<Goal> {
+  proved require have_distinct_texts(goals)
+  claim have_distinct_works(result)
+  claim every goal in result { (old goals).has(goal) }
+  claim every goal in old goals {
+    result.has(goal) or prospects.includes(result, goal.text.in_translation())
   }
 
+  translated = Set.of(goals.filter(goal => goal.text.is_translated).map(goal => goal.text.work))
+  var wanting = goals
+  wanting.retain(goal => goal.text.is_translated or not translated.has(goal.text.work))
+  wanting
+}
+
+fn for_goals(rules: Clearance, goals: [Goal]) -> List<Request> {
+  proved require have_distinct_works(goals)
   claim are_for(rules, goals, result)
   claim every request in result { is_allowed(rules, request.work, request.ask) }
 
@@ -298,7 +355,18 @@ fn nearest(terms: Terms, ruled_out: [Text], gaps: Map<Text, Gap>) -> List<Text>?
     :license(name) => if ruled_out.has(name) { none } else { [name] }
     :all_of(parts) => {
       var all = Set<Text>()
-      for part in parts { all.extend(try nearest(part, ruled_out, gaps)) }
+      for at, part in parts {
+        invariant every done in parts[..at] { done.is_met_by(all.keys()) }
+        invariant every name in all { terms.mentions(name) and not ruled_out.has(name) }
+
+        more = try nearest(part, ruled_out, gaps)
+        spec before = all.keys()
+        all.extend(more)
+        proof more_is_enough(part, more, all.keys())
+        prove every done in parts[..at] { done.is_met_by(all.keys()) } by {
+          more_is_enough(done, before, all.keys())
+        }
+      }
 
       all.keys()
     }

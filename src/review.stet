@@ -26,6 +26,8 @@ pub fn of_edition(corpus: Corpus, edition: Edition) -> Review {
     }
   }
 
+  claim every petition in result.requests { is_from(result.decisions, petition.request) }
+
   decisions = corpus.documents.map(id => admission.decide(corpus, edition, id))
   attributions = all_attributions(decisions)
   requests = petitions(corpus, decisions)
@@ -41,7 +43,13 @@ fn all_attributions(decisions: [Decision]) -> List<Text> {
   Set.of(decisions.flat_map(decision => decision.attributions)).keys()
 }
 
+spec fn is_from(decisions: [Decision], request: Request) -> Bool {
+  any decision in decisions { decision.requests.has(request) }
+}
+
 fn petitions(corpus: Corpus, decisions: [Decision]) -> List<Petition> {
+  claim every petition in result { is_from(decisions, petition.request) }
+
   var waiting = Map<Request, Set<Text>>(), listed = Map<Topic, List<Request>>()
   for decision in decisions {
     for request in decision.requests {
@@ -53,8 +61,14 @@ fn petitions(corpus: Corpus, decisions: [Decision]) -> List<Petition> {
   }
 
   for decision in decisions {
+    invariant every each, _ in waiting { is_from(decisions, each) }
+
     for request in decision.requests {
+      invariant every each, _ in waiting { is_from(decisions, each) }
+
       for granted in listed[topic_of(request)] {
+        invariant every each, _ in waiting { is_from(decisions, each) }
+
         if settles(granted, request) { waiting[granted].add(decision.document) }
       }
     }

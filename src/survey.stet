@@ -52,6 +52,7 @@ pub type Survey {
   pub readonly barred: Set<Version>,
 }
   claim @texts.has(@root) and contents.is_rooted(@rules.corpus, @root, @texts)
+  claim contents.are_distinct(@texts)
   claim every text: Version {
     @unfit.has(text) == (@texts.has(text) and cannot_be_cleared(@rules, text, false))
   }

@@ -138,3 +138,89 @@ proof fn adding_a_work(requests: [Request], more: [Request], work: Text, wanted:
 
   prove requests.filter(request => request.work == work).size == 0
 }
+
+spec fn have_distinct_texts(goals: [Goal]) -> Bool {
+  every at, goal in goals {
+    every earlier in 0..at { goals[earlier].text != goal.text }
+  }
+}
+
+spec fn have_distinct_works(goals: [Goal]) -> Bool {
+  every at, goal in goals {
+    every earlier in 0..at { goals[earlier].text.work != goal.text.work }
+  }
+}
+
+proof fn one_version_will_do(found: Survey, best: [Goal], wanting: [Goal], needed: [Request]) {
+  spec rules = found.rules
+
+  require are_goals_in(found, best), are_for(rules, wanting, needed)
+  require every goal in wanting { best.has(goal) }
+  require every goal in best {
+    wanting.has(goal)
+      or prospects.includes(wanting, goal.text.in_translation())
+      or not cannot_be_cleared(rules, goal.text, goal.is_cut)
+  }
+
+  claim are_just_enough(rules, best, needed)
+
+  prove every goal in best { would_clear(rules, goal, asks_about(needed, goal.text.work)) } by {
+    fit_needs_nothing(rules, goal, asks_about(needed, goal.text.work))
+    prove every other in wanting {
+      if other.text == goal.text.in_translation() {
+        would_clear(rules, goal, asks_about(needed, goal.text.work))
+      }
+    } by {
+      translating_needs_more(rules, goal, other, asks_about(needed, goal.text.work))
+    }
+  }
+}
+
+proof fn fit_needs_nothing(rules: Clearance, goal: Goal, granted: [Ask]) {
+  claim cannot_be_cleared(rules, goal.text, goal.is_cut) or would_clear(rules, goal, granted)
+}
+
+proof fn unfit_needs_something(rules: Clearance, goal: Goal, granted: [Ask]) {
+  require cannot_be_cleared(rules, goal.text, goal.is_cut), would_clear(rules, goal, granted)
+  claim granted.size > 0
+}
+
+proof fn translating_needs_more(rules: Clearance, goal: Goal, translated: Goal, granted: [Ask]) {
+  require translated.text == goal.text.in_translation(), translated.is_cut or not goal.is_cut
+  require would_clear(rules, translated, granted)
+  claim would_clear(rules, goal, granted)
+}
+
+proof fn aims_well(found: Survey, best: [Goal], needed: [Request], requests: [Request]) {
+  spec rules = found.rules
+
+  require is_best(rules, found.root, best), are_just_enough(rules, best, needed)
+  require stand_for(rules.corpus, requests, needed)
+  require if has_no_setbacks(rules) {
+    every text in found.texts { includes_whole(best, text) }
+  }
+
+  claim aim_at_the_best(rules, found.root, requests)
+  claim if has_no_setbacks(rules) and requests.is_empty() { found.unfit.is_empty() }
+
+  if has_no_setbacks(rules) and requests.is_empty() {
+    prove needed.is_empty()
+    prove every goal in best { not cannot_be_cleared(rules, goal.text, goal.is_cut) } by {
+      if cannot_be_cleared(rules, goal.text, goal.is_cut) {
+        unfit_needs_something(rules, goal, asks_about(needed, goal.text.work))
+      }
+    }
+
+    prove every text in found.texts { not found.unfit.has(text) }
+  }
+}
+
+proof fn fit_needs_no_requests(found: Survey) {
+  require found.unfit.is_empty()
+  claim aim_at_the_best(found.rules, found.root, [])
+
+  best = found.texts.map(text => Goal { text, is_cut: false })
+  prospects.whole_is_best(found, best)
+  one_version_will_do(found, best, [], [])
+  aims_well(found, best, [], [])
+}
