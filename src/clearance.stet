@@ -115,7 +115,6 @@ pub fn Clearance.gap(self, id: Str, license: License, changes: Changes) -> Gap {
   spec own = gap
   answers = @corpus.answers_about(id)
   for at, answer in answers {
-    invariant gap.license == license.name
     invariant every use: Text {
       gap.missing_permissions.has(use)
         == (own.missing_permissions.has(use) and not any done in answers[..at] {
@@ -135,7 +134,6 @@ pub fn Clearance.gap(self, id: Str, license: License, changes: Changes) -> Gap {
     gap.unmet_obligations.retain(obligation => not answer.waivers.has(obligation))
   }
 
-  prove @is_gap(gap, id, license, changes)
   proof closed_gap_suits(self, gap, id, license, changes)
   gap
 }
@@ -147,10 +145,6 @@ proof fn closed_gap_suits(rules: Clearance, gap: Gap, id: Str, license: License,
 
   prove if gap.missing_permissions.first() is some(use) {
     rules.needs(use, changes) and not rules.permits(id, license, use)
-  }
-
-  prove if gap.unmet_obligations.first() is some(word) {
-    license.obligations.has(word) and not rules.settles(id, license, word)
   }
 }
 

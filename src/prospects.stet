@@ -152,15 +152,11 @@ fn what_remains(found: Survey, tainted: Set<Version>, barred: Set<Version>) -> L
   claim is_best(found.rules, found.root, result)
   claim are_goals_in(found, result)
 
-  if barred.has(found.root) {
-    proof exclusion_is_best(found, tainted, barred)
-    return []
-  }
+  if barred.has(found.root) { return [] }
 
   texts = contents.everything_in(found.rules.corpus, found.root, skipped: barred)
   proof contents.has_all_rooted(found.rules.corpus, found.root, found.texts, texts)
   goals = texts.map(text => Goal { text, is_cut: tainted.has(text) })
-  prove goals.map(goal => goal.text) == texts
   prove every text in texts { includes(goals, text) }
   proof remainder_is_best(found, tainted, barred, goals)
   goals

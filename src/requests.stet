@@ -148,6 +148,7 @@ pub fn for_document(found: Survey) -> List<Request> {
   corpus = found.rules.corpus
   var given_up = Set<Text>()
   loop {
+    // Only works that nobody may ask about are given up, so no outcome within reach is lost.
     invariant every id in given_up { is_lost(corpus, id) }
 
     best = prospects.best_outcome(found, given_up)
@@ -325,6 +326,7 @@ fn licenses_to_extend(
         terms.is_met_by(usable + others)
       }
     } by {
+      // A set that meets the terms still does with the rest of the others added.
       more_is_enough(terms, licenses, usable + others)
     }
 

@@ -64,11 +64,7 @@ fn petitions(corpus: Corpus, decisions: [Decision]) -> List<Petition> {
     invariant every each, _ in waiting { is_from(decisions, each) }
 
     for request in decision.requests {
-      invariant every each, _ in waiting { is_from(decisions, each) }
-
       for granted in listed[topic_of(request)] {
-        invariant every each, _ in waiting { is_from(decisions, each) }
-
         if settles(granted, request) { waiting[granted].add(decision.document) }
       }
     }

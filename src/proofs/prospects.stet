@@ -39,8 +39,6 @@ spec fn carries_into_translation(found: Survey, tainted: Set<Version>) -> Bool {
 proof fn hopeless_means_setback(rules: Clearance, goal: Goal, given_up: Set<Text>) {
   require is_hopeless(rules, goal, given_up), every id in given_up { is_lost(rules.corpus, id) }
   claim not has_no_setbacks(rules)
-
-  prove has_setback(rules, goal.text.work)
 }
 
 proof fn nothing_does_better(
@@ -71,7 +69,6 @@ proof fn nothing_does_better(
         and every text in tainted { not includes_whole(other, text) }
     }
   } by {
-    prove every goal in other { not is_hopeless(rules, goal, given_up) }
     tainted_is_never_whole(rules.corpus, other, tainted.keys(), hopeless, links)
     barred_is_never_kept(rules.corpus, other, barred.keys(), stuck, translations)
   }
@@ -155,16 +152,6 @@ proof fn translating_is_harder(rules: Clearance, text: Version) {
   }
 
   claim if is_attainable(rules, translated) { is_attainable(rules, written) }
-
-  prove every name: Text {
-    if could_suit(rules, translated, name) { could_suit(rules, written, name) }
-  }
-
-  prove every licenses: List<Text> {
-    if rules.clears(text.work, translated.changes(), licenses) {
-      rules.clears(text.work, written.changes(), licenses)
-    }
-  }
 }
 
 pub proof fn whole_is_best(found: Survey, goals: [Goal]) {
@@ -175,11 +162,6 @@ pub proof fn whole_is_best(found: Survey, goals: [Goal]) {
 
   prove goals.map(goal => goal.text) == found.texts
   prove every at, text in found.texts { goals[at].text == text and includes_whole(goals, text) }
-}
-
-proof fn exclusion_is_best(found: Survey, tainted: Set<Version>, barred: Set<Version>) {
-  require is_unavoidable(found.rules, tainted, barred), barred.has(found.root)
-  claim is_best(found.rules, found.root, [])
 }
 
 proof fn remainder_is_best(

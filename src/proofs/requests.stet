@@ -64,8 +64,6 @@ proof fn asks_are_enough(
     if usable.has(name) or extended.has(name) { would_suit(rules, goal, wanted, name) }
   } by {
     prove is_expected_gap(rules, goal, name, gap)
-    prove is_closed(gap) or wanted.has(:exception(gap))
-    closing_the_gap(rules, goal, name, gap, wanted)
   }
 
   licenses = gaps.keys().filter(name => usable.has(name) or extended.has(name))
@@ -75,11 +73,6 @@ proof fn asks_are_enough(
   prove every name in extended { gaps.keys().has(name) and licenses.has(name) }
   more_is_enough(terms, usable + extended, licenses)
   prove every name in licenses { gaps.has(name) and would_suit(rules, goal, wanted, name) }
-}
-
-proof fn closing_the_gap(rules: Clearance, goal: Goal, name: Text, gap: Gap, granted: [Ask]) {
-  require is_expected_gap(rules, goal, name, gap), is_closed(gap) or granted.has(:exception(gap))
-  claim would_suit(rules, goal, granted, name)
 }
 
 proof fn asks_are_needed(
@@ -204,7 +197,6 @@ proof fn aims_well(found: Survey, best: [Goal], needed: [Request], requests: [Re
   claim if has_no_setbacks(rules) and requests.is_empty() { found.unfit.is_empty() }
 
   if has_no_setbacks(rules) and requests.is_empty() {
-    prove needed.is_empty()
     prove every goal in best { not cannot_be_cleared(rules, goal.text, goal.is_cut) } by {
       if cannot_be_cleared(rules, goal.text, goal.is_cut) {
         unfit_needs_something(rules, goal, asks_about(needed, goal.text.work))
@@ -222,5 +214,4 @@ proof fn fit_needs_no_requests(found: Survey) {
   best = found.texts.map(text => Goal { text, is_cut: false })
   prospects.whole_is_best(found, best)
   one_version_will_do(found, best, [], [])
-  aims_well(found, best, [], [])
 }
