@@ -29,8 +29,9 @@ a built-in meaning. Fields in brackets are optional.
 | `to_translate` | The permissions that it takes to publish a text in translation |
 | `to_cut` | The permissions that it takes to publish a text with a passage removed, at any depth |
 | `editions` | For each: `name`, the `uses` that every text has to permit, and the obligations that it [`accepts`] |
-| `documents` | The candidates. For each: `id`, the `source` to credit, [`terms`], the work that it's a [`translation_of`], and its [`excerpts`], each with a `passage` name and the work that it's `from` |
+| `documents` | The candidates. For each: `id`, the `source` to credit, [`terms`], the work that it's a [`translation_of`], its [`excerpts`], each with a `passage` name and the work that it's `from`, and whether its owner is [`untraceable`] |
 | [`other_works`] | Works that are only quoted or translated, in the same form |
+| [`answers`] | What owners have said. For each: your `ref` for the letter, the `work`, the `license`, an `outcome` of `granted` or `refused`, the [`permissions`] and [`waivers`] that it's about, and the [`editions`] where it applies, if not in all |
 
 - **Terms** are license names joined by `AND` and `OR`, with parentheses, as in
   `CC-BY OR (Archive AND CC0)`. `AND` binds tighter. The first alternative that suits the edition is
@@ -43,28 +44,50 @@ a built-in meaning. Fields in brackets are optional.
   goes too, and so on out to the document. A passage is named by the text that quotes it, and has to be
   removed wherever the document holds that text. A work as written and the same work in translation
   are two texts, so remove it only from the one that's named.
-- **A document's requests** would together let it in whole, if any unknown terms turn out to suit. An
-  edition's list puts those that help the most documents first. Once an exception is granted, add
-  the amended license to the table under a new name, and use that name for it in the work's terms.
+- **A grant** amends one license for one work, as written and in translation. It doesn't reach the
+  work's original or what it quotes. Grants add up, and count when an alternative is chosen. A text's
+  line names each grant that supplies something which it needs and its license lacks, as in
+  `use poem under CC-BY-NC by grant L-1`. The JSON has those refs in `grants`.
+- **A refusal, or an untraceable owner,** changes no verdict. What was refused isn't requested again,
+  and nothing is requested about an untraceable work.
+- **A document's requests** would together give it its best outcome: the one it would get if all that
+  may still be requested were granted, and any unknown terms that may be asked about turned out to
+  suit. If passages would still go, that can include permission to cut. If it would still be excluded,
+  or would gain nothing, it has no requests. An edition's list puts those that help the most documents
+  first.
+- **An answer makes the catalog invalid** if its work or one of its editions isn't listed, its list of
+  editions is empty, its license isn't both in the table and in the work's terms, it has neither a
+  permission nor a waiver, or it grants what another refuses in the same edition. test/answers/ has
+  catalogs with answers, and their reports.
 
 ## What's proved
 
 The proofs cover every catalog and edition, whenever the library returns an answer.
 
-- A corpus has exactly its catalog's licenses, editions, documents and works, and each work has its
-  entry's source, terms, original and excerpts. So no listed excerpt or original goes unjudged.
-- A text with unknown terms is never admitted, whether as a document, a passage or an original.
+- A corpus has exactly its catalog's licenses, editions, documents, works and answers, and each work has
+  its entry's source, terms, original and excerpts. So no listed excerpt or original goes unjudged.
+- A text with unknown terms is never admitted, whether as a document, a passage or an original,
+  and whatever has been granted.
 - If you remove the passages that a decision names, every text that's left, at any depth, is under
   licenses that meet its terms, permit the edition's uses and ask only for what the edition accepts.
-  They also permit translating it and cutting it, where that's done.
+  They also permit translating it and cutting it, where that's done. Only a grant that names that work
+  and license, and applies in that edition, can make up for what a license lacks.
 - A text counts as cut just if a passage is removed from it, or from a text inside it.
-- A text's licenses are those of the first alternative that suits, at each `OR`.
+- A text's licenses are those of the first alternative that suits, at each `OR`, counting grants. It
+  cites exactly the grants that it relies on.
 - A document is only excluded, or a passage removed, if there's no way to keep it under those rules.
-  Nor is there a way to keep the text that the reason blames.
+  Nor is there a way to keep the text that the reason blames. Refusals and untraceable owners play no
+  part in those rules.
 - The attribution list of a document or an edition names each source once. It has exactly the sources
   of retained texts whose chosen licenses need attribution, so none that's only in a removed passage.
-- A document has requests just if it isn't admitted whole. With all of them granted, every text in it
-  has terms that suit. With any one permission, waiver or answer withheld, some text doesn't.
+- No request is about an untraceable work, or for anything that was refused for that work, license and
+  edition. An edition's list has only its documents' requests.
+- A document's requests are for an outcome that no other allowed requests could better, by keeping a
+  text that it loses or by leaving whole a text that it cuts. With all of them granted, every text in
+  that outcome has terms that suit. With any one permission, waiver or question withheld, some text
+  doesn't.
+- A document that's admitted whole has no requests. If nothing in the catalog is refused or
+  untraceable, every other document has some, and they're for admitting it whole.
 - The text report has a line for each verdict, each removal and each of the edition's sources.
 
 ## Where the proofs stop, and what's only tested
@@ -75,11 +98,14 @@ The proofs cover every catalog and edition, whenever the library returns an answ
 - **Granting.** The proof about requests supposes that an exception amends one license for one work,
   and that whatever was unknown allows everything and holds no further texts. Tests amend generated
   catalogs in that way, and decide again. The proof counts a missing license once for each work that
-  names it, though one row settles them all. That no request is repeated, and that the alternative with
-  the least to ask is the one that's requested, are only tested.
-- **Reasons and orders.** Which text a reason blames and for what, the order of a decision's lists and
-  of an edition's sources, and an edition's list of requests are compared with a plain model. The
-  generated catalogs vary the table, the editions, `to_translate`, `to_cut` and nested terms.
+  names it, though one row settles them all. So it's proved that an untraceable work only counts on a
+  row that's requested for another work, but only tested that it does whenever it can. That no request
+  is repeated, and that the alternative with the least to ask is the one that's requested, are only
+  tested.
+- **Reasons and orders.** Which text a reason blames and for what, the order of a decision's lists, of a
+  text's grants and of an edition's sources, and an edition's list of requests are compared with a plain
+  model. The generated catalogs vary the table, the editions, `to_translate`, `to_cut`, nested terms,
+  answers and untraceable owners.
 - **Printing.** What the report's lines say, which document they're under, and that there are no
   others are tested, by reading generated reports back, with odd names too. The JSON, the command and
   calling the library from another project are only tested.
@@ -93,3 +119,7 @@ or built.
 goes through all that its document holds, even what's removed, so the cost grows with the total of
 those. A chain of 2,000 documents that each quote the next takes 2 seconds and 630 MB, and one that's
 twice as long takes four times as much.
+
+100,000 answers about as many works add little, though checking them takes about 20 MB for each edition
+that they apply in. A work's answers are gone through whenever it's judged, so 1,000 about one work that
+100,000 documents quote take up to 10 seconds.
