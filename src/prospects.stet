@@ -195,6 +195,12 @@ fn can_attain(rules: Clearance, goal: Goal) -> Bool {
 
 // Whether anything limits what may be requested about a work.
 pub fn has_setback(rules: Clearance, id: Str) -> Bool {
+  claim if result {
+    rules.corpus.works.get(id) is some(work) and work.is_untraceable
+      or rules.corpus.answers.get(id) is some(group)
+        and any answer in group { answer.outcome is :refused }
+  }
+
   rules.corpus.is_untraceable(id)
     or rules.corpus.answers_about(id).any(answer => rules.heeds(answer, answer.license, :refused))
 }
