@@ -1,9 +1,11 @@
 # Notes
 
 ## Open questions
-- **May an untraceable work count on a missing license that's requested for another work?** We say yes,
-  if the document's best outcome keeps that other work too. One row settles both, so a request to cut
-  the untraceable work out would be needless. Otherwise its terms are taken to stay unknown.
+- **How is a source credited if its texts owe different acknowledgments, or only some owe one?**
+  Crediting each text by itself would list both "Li Wen" and "Li Wen (by kind permission)", against
+  rule 4 and SPEC.md. So the source has one entry, with the acknowledgments of all its retained texts
+  in that document or edition, in the order that the grants are listed. The entry doesn't say which
+  text each is for.
 
 ## Rules that must always hold
 1. A text with unknown terms is never admitted, as a document, as a passage, or as the original of a
@@ -19,6 +21,9 @@
    unknown terms.
 8. Nothing that was refused is requested again, and nothing is requested about an untraceable work.
 9. A refusal or an untraceable owner changes no verdict.
+10. A document or an edition that relies on a grant carries its acknowledgment, and a grant that it
+    doesn't rely on adds nothing.
+11. An acknowledgment changes no verdict, no choice of license and no request.
 
 ## Other rules
 - One license that isn't in the table makes all of a text's terms unknown, as in "CC-BY OR Mystery".
@@ -31,16 +36,20 @@
 - Two sources are the same if they differ only in spacing, in how an accent is encoded, or in direction
   marks, soft hyphens and zero-width spaces. Those marks are left out of the credit. Joiners and
   variation selectors are part of the spelling, and so is case: "Li Wen" and "LI WEN" are two sources.
-- A name is blank if it has only spaces and invisible characters.
+- A name or an acknowledgment is blank if it has only spaces and invisible characters.
 - A license's name has only ASCII letters, digits and `. + - _`. Terms can't nest 100 parentheses deep.
 - The whole catalog is refused for an unknown field, a name that's listed twice, terms that can't be
   parsed, an edition with no uses, or a work that's a translation of itself, however indirectly.
 - A catalog that's refused for its answers names every answer at fault, with the first fault of each.
-  An answer's `editions` can't be null, since that would open a grant to every edition.
+  An answer's `editions` can't be null, since that would open a grant to every edition. Nor can its
+  `acknowledgment`.
 - An answer with no `editions` also applies in one that a caller passes and the catalog doesn't list.
 - Works may quote each other, or themselves.
 - A work that one document holds both as written and in translation is judged separately for each.
 - A source is credited if any retained text needs it, even if another of its texts was removed.
+- An acknowledgment belongs to its own answer, and not to others that share the ref.
+- Two credits that read exactly alike are listed once, as when one source is "Li Wen (with thanks)" and
+  another is "Li Wen", with that acknowledgment.
 - A document's texts are listed nearest first, with an original before the excerpts beside it.
   Sources are listed in the order of the first texts that need them, and of the documents.
 - The reason for a refusal names the nearest of a text and its originals whose terms are unknown or
@@ -55,6 +64,8 @@
   "NC OR Mystery" doesn't.
 - A document's requests name a missing license for each traceable work that has it, though one row
   settles them all. An edition's list has that row once, under the first such work.
+- An untraceable work may count on a missing license that's requested for another work, if the
+  document's best outcome keeps that work too. Otherwise its terms are taken to stay unknown.
 - In an edition's list, a request is for each document that has a request which it would settle. So an
   exception for a translation also counts documents that need less of the same exception. It doesn't
   count those that asked about another of the work's licenses.
