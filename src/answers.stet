@@ -11,6 +11,8 @@ pub type Flaw =
   | unlisted_license(Text)
   | license_not_in_terms(work: Text, license: Text)
   | about_nothing
+  | acknowledged_refusal
+  | blank_acknowledgment
   | contradicts(ref: Text, word: Text, edition: Text)
 
 pub fn Fault.text(self) -> Text {
@@ -22,6 +24,8 @@ pub fn Fault.text(self) -> Text {
     :license_not_in_terms(id, name) =>
       "names the license \"{name}\", which isn't in the terms of \"{id}\""
     :about_nothing => "has neither a permission nor a waiver"
+    :acknowledged_refusal => "is a refusal, so it can't have an acknowledgment"
+    :blank_acknowledgment => "has a blank acknowledgment"
     :contradicts(other, word, edition) =>
       "contradicts \"{other}\" about \"{word}\" in the edition \"{edition}\""
   }
@@ -68,7 +72,11 @@ fn own_flaw(
     return :license_not_in_terms(answer.work, answer.license)
   }
 
-  if answer.permissions.is_empty() and answer.waivers.is_empty() { :about_nothing } else { none }
+  if answer.permissions.is_empty() and answer.waivers.is_empty() { return :about_nothing }
+
+  words = try answer.acknowledgment
+  if answer.outcome is :refused { return :acknowledged_refusal }
+  if catalog.is_visible(words) { none } else { :blank_acknowledgment }
 }
 
 // One thing that an answer grants or refuses, in one edition.

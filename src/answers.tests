@@ -1,4 +1,4 @@
-import ./samples { answered, grant, only_in, refusal, work }
+import ./samples { answered, grant, only_in, refusal, thanking, work }
 
 fn faults(answers: [Answer]) -> List<Fault> {
   works = [work("a", "NC OR SA"), work("b", "NC OR Mystery"), work("unstated", "")]
@@ -30,6 +30,19 @@ test "an answer's license has to be both in the table and in the work's terms" {
 test "an answer has to be about a permission or a waiver" {
   expect flaws(each(grant("L", "a", "SA", []), refusal("L", "a", "SA", []))) == [:about_nothing]
   expect flaws(grant("L", "a", "SA", [], ["share-alike"])) == []
+}
+
+test "an acknowledgment has to have something to see" {
+  sell = grant("L", "a", "NC", ["sell"])
+  expect flaws(thanking("with thanks", sell)) == []
+  expect flaws(thanking(each("", " \n", "\u{a0}\u{200b}", "\u{200d}"), sell))
+    == [:blank_acknowledgment]
+}
+
+test "a refusal with an acknowledgment is named, even if that's blank" {
+  no = thanking(each("with thanks", " "), refusal("L-9", "a", "NC", ["sell"]))
+  expect faults([no]).map(fault => fault.text())
+    == [`the answer "L-9" is a refusal, so it can't have an acknowledgment`]
 }
 
 test "nothing may be both granted and refused in one edition" {

@@ -4,7 +4,7 @@ import unicode
 
 pub type Name = Text where is_visible(it), "can't be blank"
 
-fn is_visible(name: Str) -> Bool {
+pub fn is_visible(name: Str) -> Bool {
   name.chars.any(c => not c.is_space() and not unicode.is_default_ignorable(c))
 }
 
@@ -56,6 +56,7 @@ pub data Answer {
   permissions: List<Text> = [],
   waivers: List<Text> = [],      // of obligations
   editions: List<Text>? = none,  // none means all of them
+  acknowledgment: Text? = none,  // the words that the owner asks for in return for a grant
 }
 
 // A null isn't taken for a missing list, since that would open a grant to every edition.

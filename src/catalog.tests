@@ -66,3 +66,11 @@ test "an answer needs a ref and an outcome, and a slip can't open it to every ed
 
   expect read(with_answer(written)) fails json.Error { .. }
 }
+
+test "an acknowledgment is a string, if it's there at all" {
+  written = answer.replace(`"waivers"`, `"acknowledgment": "thanks", "waivers"`)
+  expect read(with_answer(written)).answers[0].acknowledgment == "thanks"
+  expect read(
+    with_answer(written.replace(`"thanks"`, each("null", `["thanks"]`)))
+  ) fails json.Error { .. }
+}

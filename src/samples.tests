@@ -66,4 +66,6 @@ pub fn refusal(ref: Str, id: Str, license: Str, permit: [Text], waive: [Text] = 
 
 pub fn only_in(editions: [Text], answer: Answer) -> Answer { Answer { ..answer, editions } }
 
+pub fn thanking(words: Str, answer: Answer) -> Answer { Answer { ..answer, acknowledgment: words } }
+
 pub fn untraceable(entry: Entry) -> Entry { Entry { ..entry, untraceable: true } }
