@@ -31,6 +31,7 @@ pub type Invalid = corpus.Invalid
 pub type Fault = answers.Fault
 pub type Flaw = answers.Flaw
 pub type Work = corpus.Work
+pub type Acknowledgment = corpus.Acknowledgment
 pub type Terms = terms.Terms
 
 // What's decided.

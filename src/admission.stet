@@ -1,5 +1,5 @@
 // Decides whether a document may enter an edition.
-import ./attribution { has_no_repeats, owes_credit }
+import ./attribution { has_no_repeats, is_list_for }
 import ./catalog { Edition }
 import ./clearance { Changes, Clearance }
 import ./contents { Version, holds, is_rooted }
@@ -104,10 +104,7 @@ pub fn decide(corpus: Corpus, edition: Edition, document: Str) -> Decision {
   claim is_rooted(corpus, root, result.retained.map(kept => kept.text))
 
   claim has_no_repeats(result.attributions)
-  claim every source: Text {
-    result.attributions.has(source)
-      == any kept in result.retained { owes_credit(corpus, kept, source) }
-  }
+  claim is_list_for(rules, result.retained, result.attributions)
 
   // There's no lawful way to keep what's excluded or removed.
   claim every plan: List<Retained> {
@@ -152,7 +149,7 @@ pub fn decide(corpus: Corpus, edition: Edition, document: Str) -> Decision {
     document,
     verdict: if removals.is_empty() { :admit } else { :admit_without(removals) },
     retained,
-    attributions: attribution.sources_to_credit(corpus, retained),
+    attributions: attribution.list_for(found.rules, retained),
     requests: requests.for_document(found),
   }
 }

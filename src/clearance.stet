@@ -244,8 +244,7 @@ pub spec fn Clearance.relies_on(
 pub fn Clearance.grants_for(self, id: Str, changes: Changes, licenses: [Text]) -> List<Text> {
   claim @relies_on(result, id, changes, licenses)
 
-  needed = @corpus.answers_about(id)
-    .filter(answer => licenses.has(answer.license) and @is_needed(answer, changes))
+  needed = @corpus.answers_about(id).filter(answer => @is_needed(answer, changes, licenses))
   prove every answer in @corpus.answers_about(id) {
     needed.has(answer) == any name in licenses { @supplies(answer, name, changes) }
   }
@@ -255,9 +254,11 @@ pub fn Clearance.grants_for(self, id: Str, changes: Changes, licenses: [Text]) -
   refs
 }
 
-fn Clearance.is_needed(self, answer: Answer, changes: Changes) -> Bool {
-  claim result == @supplies(answer, answer.license, changes)
+// Whether the answer's work relies on it, under these licenses.
+pub fn Clearance.is_needed(self, answer: Answer, changes: Changes, licenses: [Text]) -> Bool {
+  claim result == any name in licenses { @supplies(answer, name, changes) }
 
-  @heeds(answer, answer.license, :granted)
+  licenses.has(answer.license)
+    and @heeds(answer, answer.license, :granted)
     and @gap_without_grants(@corpus.licenses[answer.license], changes).is_named_in(answer)
 }

@@ -12,7 +12,8 @@ pub type Corpus {
   pub readonly editions: List<Edition>,
   pub readonly documents: List<Text>,
   pub readonly works: Map<Text, Work>,
-  pub readonly answers: Map<Text, List<Answer>>,  // by work
+  pub readonly answers: Map<Text, List<Answer>>,                  // by work
+  pub readonly acknowledgments: Map<Text, List<Acknowledgment>>,  // by work
 }
   claim every name, license in @licenses { license.name == name }
 
@@ -27,6 +28,9 @@ pub data Work {
   excerpts: List<Excerpt>,
   is_untraceable: Bool,
 }
+
+// The words that a grant asks for, in their standard spelling, and where it is among the answers.
+pub data Acknowledgment { grant: Answer, words: Text, position: Int }
 
 pub spec fn has_distinct_passages(work: Work) -> Bool {
   opaque
@@ -129,12 +133,18 @@ pub fn Corpus.new(given: Catalog) -> Corpus fails Invalid {
     documents: given.documents.map(entry => entry.id),
     works,
     answers: given.answers.group_by(answer => answer.work),
+    acknowledgments: index_acknowledgments(given.answers),
   }
 }
 
 // Returns the answers about a work, in the catalog's order.
 pub fn Corpus.answers_about(self, id: Str) -> [Answer] {
   group = @answers.get(id) else return []
+  group
+}
+
+pub fn Corpus.acknowledgments_for(self, id: Str) -> [Acknowledgment] {
+  group = @acknowledgments.get(id) else return []
   group
 }
 
@@ -170,6 +180,16 @@ fn index_works(entries: [Entry]) -> Map<Text, Work> fails Invalid {
   works
 }
 
+fn index_acknowledgments(listed: [Answer]) -> Map<Text, List<Acknowledgment>> {
+  var found = List<Acknowledgment>()
+  for position, grant in listed {
+    written = grant.acknowledgment else continue
+    found.push(Acknowledgment { grant, words: standard_spelling(written), position })
+  }
+
+  found.group_by(asked => asked.grant.work)
+}
+
 fn read_work(entry: Entry) -> Work fails Invalid {
   claim if succeeds { result.is_read_from(entry) and has_distinct_passages(result) }
 
@@ -193,7 +213,7 @@ fn read_terms(entry: Entry) -> Terms? fails Invalid {
 }
 
 // Two spellings that differ only in spacing, in layout marks, or in how an accent is encoded, are
-// one source.
+// one source, or one acknowledgment.
 fn standard_spelling(source: Str) -> Text {
   unmarked = unicode.split_where(source, is_layout_mark).join("")
   unicode.nfc(unicode.words(unmarked).join(" "))

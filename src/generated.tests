@@ -13,6 +13,7 @@ const ids: List<Text> = ["a", "b", "c", "d", "e", "f"]
 const sources: List<Text> = ["Ann", "Bo Lee", " Bo  Lee", "Cy", "Di", "Ed"]
 const edition_names: List<Text> = ["first", "second"]
 const refs: List<Text> = ["R1", "R2", "R3", "R4"]
+const acknowledgments: List<Text> = ["with thanks", " with  thanks", "by consent", "for Flo"]
 
 // Each seed gives many catalogs, so a test can try more of them than it's given seeds.
 pub fn any_catalog(seed: u64, number: Int) -> Catalog {
@@ -48,6 +49,12 @@ pub fn any_catalog(seed: u64, number: Int) -> Catalog {
     }
 
     for edit entry in entries { entry.untraceable = rng.chance(0.15) }
+  }
+
+  for edit answer in answers {
+    if answer.outcome is :granted and rng.chance(0.7) {
+      answer.acknowledgment = one_of(edit rng, acknowledgments)
+    }
   }
 
   Catalog {
@@ -136,6 +143,23 @@ pub fn without_license(given: Catalog, name: Str) -> Catalog {
     licenses: given.licenses.filter(license => license.name != name),
     answers: given.answers.filter(answer => answer.license != name),
   }
+}
+
+// The same catalog, with less in its table, every answer a yes and two sources for its documents,
+// so that a source's texts often owe different acknowledgments.
+pub fn leaning_on_grants(given: Catalog) -> Catalog {
+  var answers = given.answers
+  for at, edit answer in answers {
+    if answer.outcome is :granted { continue }
+    answer.outcome = :granted
+    answer.acknowledgment = acknowledgments[at % acknowledgments.size]
+  }
+
+  licenses =
+    given.licenses.map(license => License { ..license, permits: license.permits.first_items(1) })
+  var documents = given.documents
+  for at, edit entry in documents { entry.source = sources[at % 2] }
+  Catalog { ..given, licenses, documents, answers }
 }
 
 // Bits of a report, and what else could make a name hard to pick out of a line.
@@ -234,4 +258,17 @@ test "grants are often relied on, and refusals often change the requests" {
   }
 
   expect relying >= 20 and redirected >= 20 and silenced >= 20
+}
+
+test "acknowledgments are often owed, and an edition often has to merge a source's credits" {
+  var thanking = 0, merging = 0
+  for number in 0..500 {
+    corpus = Corpus(leaning_on_grants(any_catalog(1, number)))
+    reviewed = review.of_edition(corpus, corpus.editions[0])
+    if reviewed.attributions.any(line => line.contains("(")) { thanking += 1 }
+    lines = reviewed.decisions.flat_map(decision => decision.attributions)
+    if lines.any(line => not reviewed.attributions.has(line)) { merging += 1 }
+  }
+
+  expect thanking >= 100 and merging >= 20
 }

@@ -5,7 +5,7 @@ import ./catalog { Answer, Catalog, Edition, Entry, Excerpt, License, Outcome }
 import ./clearance { Gap }
 import ./contents { Version }
 import ./corpus { Corpus }
-import ./generated { any_catalog, without_license }
+import ./generated { any_catalog, leaning_on_grants, without_license }
 import ./requests { Ask, Request }
 import ./review { Petition }
 import ./samples { academic, catalog_of, open }
@@ -218,24 +218,48 @@ fn Model.kept(self, root: Part) -> List<Part> {
 fn version(part: Part) -> Version { Version { work: part.0, is_translated: part.1 } }
 fn spelling(source: Str) -> Text { source.words().list().join(" ") }
 
+// The grants that a published text relies on.
+fn Model.grants(self, part: Part, is_cut: Bool, licenses: [Text]) -> List<Answer> {
+  lacking = licenses.flat_map(name => @lacks(name, part, is_cut))
+  @answers(part, :granted).filter(answer => points_of(answer).any(point => lacking.has(point)))
+}
+
+fn Model.attributions(self, retained: [Retained]) -> List<Text> {
+  var sources = List<Text>(), relied_on = List<(Text, Answer)>()
+  for kept in retained {
+    part: Part = (kept.text.work, kept.text.is_translated)
+    entry = @entry(part) else panic("it can stay")
+    grants = @grants(part, kept.is_cut, kept.licenses)
+    relied_on.append(grants.map(grant => (spelling(entry.source), grant)))
+    if @given.licenses.any(license => license.needs_attribution and kept.licenses.has(license.name))
+        or grants.any(grant => grant.acknowledgment is not none) {
+      sources.push_unique(spelling(entry.source))
+    }
+  }
+
+  sources.map(source => {
+    var thanks = List<Text>()
+    for answer in @given.answers {
+      if relied_on.has((source, answer)) and answer.acknowledgment is some(words) {
+        thanks.push_unique(spelling(words))
+      }
+    }
+
+    if thanks.is_empty() { source } else { source + " (" + thanks.join("; ") + ")" }
+  })
+}
+
 // All of a decision but its requests.
 fn Model.decision(self, document: Str) -> Decision {
   root: Part = (document, false)
-  var retained = List<Retained>(), removals = List<Removal>(), attributions = List<Text>()
+  var retained = List<Retained>(), removals = List<Removal>()
   for part in @kept(root) {
     entry = @entry(part) else panic("it can stay")
     is_cut = not @is_whole(part)
     licenses = @choice(part, is_cut) else panic("it can stay")
-    lacking = licenses.flat_map(name => @lacks(name, part, is_cut))
     var grants = List<Text>()
-    for answer in @answers(part, :granted) {
-      if points_of(answer).any(point => lacking.has(point)) { grants.push_unique(answer.ref) }
-    }
-
+    for answer in @grants(part, is_cut, licenses) { grants.push_unique(answer.ref) }
     retained.push(Retained { text: version(part), is_cut, licenses, grants })
-    if @given.licenses.any(license => license.needs_attribution and licenses.has(license.name)) {
-      attributions.push_unique(spelling(entry.source))
-    }
 
     for excerpt in entry.excerpts {
       quoted: Part = (excerpt.from, part.1)
@@ -259,7 +283,7 @@ fn Model.decision(self, document: Str) -> Decision {
       :exclude(@reason(root))
     },
     retained,
-    attributions,
+    attributions: @attributions(retained),
     requests: [],
   }
 }
@@ -293,13 +317,8 @@ fn expect_review(model: Model) {
   decisions = model.given.documents.map(entry => model.decision(entry.id))
   expect reviewed.edition == model.edition.name
   expect reviewed.decisions.map(decision => Decision { ..decision, requests: [] }) == decisions
-
-  var attributions = List<Text>()
-  for source in decisions.flat_map(decision => decision.attributions) {
-    attributions.push_unique(source)
-  }
-
-  expect reviewed.attributions == attributions
+  expect reviewed.attributions
+    == model.attributions(decisions.flat_map(decision => decision.retained))
   expect reviewed.requests == model.petitions(reviewed.decisions)
 }
 
@@ -310,6 +329,11 @@ test "a review matches the model" (sketches: [Sketch; 4], is_open: Bool) {
 
 test "a review matches the model, whatever the table and the terms" (seed: u64) {
   given = any_catalog(seed, each(0..20))
+  for edition in given.editions { expect_review(Model { given, edition }) }
+}
+
+test "a review matches the model when many texts owe acknowledgments" (seed: u64) {
+  given = leaning_on_grants(any_catalog(seed, each(0..10)))
   for edition in given.editions { expect_review(Model { given, edition }) }
 }
 

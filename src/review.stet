@@ -1,10 +1,12 @@
 // Reviews every document for one edition.
 import json { Json }
 import ./admission { Decision }
-import ./attribution { has_no_repeats, owes_credit }
+import ./attribution { Dues, has_no_repeats, is_list_for }
 import ./catalog { Edition }
+import ./clearance { Clearance }
 import ./corpus { Corpus }
 import ./requests { Request }
+import ./survey { Retained }
 
 pub data Review is Json {
   edition: Text,
@@ -20,27 +22,38 @@ pub data Petition { request: Request, source: Text?, documents: List<Text> }
 pub fn of_edition(corpus: Corpus, edition: Edition) -> Review {
   claim result.decisions == corpus.documents.map(id => admission.decide(corpus, edition, id))
   claim has_no_repeats(result.attributions)
-  claim every source: Text {
-    result.attributions.has(source) == any decision in result.decisions {
-      any kept in decision.retained { owes_credit(corpus, kept, source) }
-    }
-  }
+  claim is_list_for(
+    Clearance { corpus, edition },
+    all_retained(result.decisions),
+    result.attributions,
+  )
 
   claim every petition in result.requests { is_from(result.decisions, petition.request) }
 
   decisions = corpus.documents.map(id => admission.decide(corpus, edition, id))
-  attributions = all_attributions(decisions)
+  attributions = all_attributions(Clearance { corpus, edition }, decisions)
   requests = petitions(corpus, decisions)
   Review { edition: edition.name, decisions, attributions, requests }
 }
 
-fn all_attributions(decisions: [Decision]) -> List<Text> {
-  claim has_no_repeats(result)
-  claim every source: Text {
-    result.has(source) == any decision in decisions { decision.attributions.has(source) }
+spec fn all_retained(decisions: [Decision]) -> [Retained] {
+  decisions.flat_map(decision => decision.retained)
+}
+
+fn all_attributions(rules: Clearance, decisions: [Decision]) -> List<Text> {
+  claim has_no_repeats(result) and is_list_for(rules, all_retained(decisions), result)
+
+  // It's quicker to join the documents' lists, but with acknowledgments that could repeat a source.
+  if rules.corpus.acknowledgments.is_empty() {
+    return Set.of(decisions.flat_map(decision => decision.attributions)).keys()
   }
 
-  Set.of(decisions.flat_map(decision => decision.attributions)).keys()
+  var dues = Dues {}
+  for decision in decisions {
+    for kept in decision.retained { dues.add(rules, kept) }
+  }
+
+  dues.lines()
 }
 
 spec fn is_from(decisions: [Decision], request: Request) -> Bool {
