@@ -4,17 +4,31 @@
 set -eu
 cases=$(dirname "$0")/answers
 
-for name in grant grants-add-up grant-reaches-no-further refusal best-outcome untraceable; do
+for name in grant grants-add-up grant-reaches-no-further refusal best-outcome untraceable \
+  acknowledgment acknowledgments-add-up acknowledgment-without-attribution acknowledgment-removed \
+  acknowledgment-in-translation; do
   "$PROGRAM" - < "$cases/$name.json" > out
   diff "$cases/$name.out" out
 done
 
-"$PROGRAM" - --json < "$cases/grants-in-json.json" > out
-diff "$cases/grants-in-json.out" out
+for name in grants-in-json acknowledgment-in-json; do
+  "$PROGRAM" - --json < "$cases/$name.json" > out
+  diff "$cases/$name.out" out
+done
 
-code=0
-"$PROGRAM" - < "$cases/contradiction.json" > out 2> err || code=$?
-[ "$code" = 1 ]
-[ ! -s out ]
+expect_invalid() {
+  code=0
+  "$PROGRAM" - < "$cases/$1.json" > out 2> err || code=$?
+  [ "$code" = 1 ]
+  [ ! -s out ]
+}
+
+expect_invalid contradiction
 grep -q L-12 err
 grep -q L-13 err
+
+expect_invalid acknowledged-refusal
+grep -q L-9 err
+
+expect_invalid blank-acknowledgment
+grep -q 'blank acknowledgment' err

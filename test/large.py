@@ -90,6 +90,17 @@ def many_answers(count=50_000):
     assert [each["request"]["work"] for each in result["requests"]] == [f"d{n}" for n in range(count, 2 * count)]
 
 
+def many_acknowledgments(count=100_000):
+    """Half of the documents share one source, and the grants are listed in the opposite order."""
+    documents = [work(f"d{n}", "NC") for n in range(count)]
+    for document in documents[::2]:
+        document["source"] = "Archive"
+    grants = [{**answer(f"d{n}", "NC", "granted", "sell"), "acknowledgment": f"for {n}"} for n in range(count)]
+    result = review(documents, [], grants[::-1])
+    shared = "; ".join(f"for {n}" for n in reversed(range(0, count, 2)))
+    assert result["attributions"] == [f"Archive ({shared})"] + [f"D{n} (for {n})" for n in range(1, count, 2)]
+
+
 def deep_untraceable(depth=50_000):
     """Every text around a quotation whose owner is lost has to be cut."""
     works = [work(f"w{n}", "ND" if n else "BY", [f"w{n + 1}"]) for n in range(depth)]
@@ -101,4 +112,5 @@ many_documents()
 deep_translations()
 tangled_excerpts()
 many_answers()
+many_acknowledgments()
 deep_untraceable()

@@ -1,0 +1,22 @@
+{
+  "licenses": [
+    {"name": "CC-BY", "permits": ["analyze", "share", "sell", "adapt"], "needs_attribution": true},
+    {"name": "CC-BY-NC", "permits": ["analyze", "share", "adapt"], "needs_attribution": true}
+  ],
+  "to_translate": ["adapt"],
+  "to_cut": ["adapt"],
+  "editions": [
+    {"name": "open", "uses": ["analyze", "share", "sell"]}
+  ],
+  "documents": [
+    {"id": "essay", "source": "Tom Okafor", "terms": "CC-BY",
+     "excerpts": [{"passage": "epigraph", "from": "poem"}]}
+  ],
+  "other_works": [
+    {"id": "poem", "source": "Li Wen", "terms": "CC-BY-NC"}
+  ],
+  "answers": [
+    {"ref": "L-9", "work": "poem", "license": "CC-BY-NC", "outcome": "refused",
+     "permissions": ["sell"], "acknowledgment": "by kind permission of Harbor Press"}
+  ]
+}

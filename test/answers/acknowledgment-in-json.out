@@ -1,0 +1,1 @@
+{"edition":"open","decisions":[{"document":"essay","verdict":"admit","retained":[{"text":{"work":"essay","is_translated":false},"is_cut":false,"licenses":["CC-BY"],"grants":[]},{"text":{"work":"poem","is_translated":false},"is_cut":false,"licenses":["CC-BY-NC"],"grants":["L-1"]}],"attributions":["Tom Okafor","Li Wen (by kind permission of Harbor Press)"],"requests":[]}],"attributions":["Tom Okafor","Li Wen (by kind permission of Harbor Press)"],"requests":[]}

@@ -1,0 +1,26 @@
+{
+  "licenses": [
+    {"name": "CC-BY", "permits": ["analyze", "share", "sell", "adapt"], "needs_attribution": true},
+    {"name": "CC-BY-NC", "permits": ["analyze", "share", "adapt"], "needs_attribution": true},
+    {"name": "CC-BY-ND", "permits": ["analyze", "share", "sell"], "needs_attribution": true}
+  ],
+  "to_translate": ["adapt"],
+  "to_cut": ["adapt"],
+  "editions": [
+    {"name": "open", "uses": ["analyze", "share", "sell"]},
+    {"name": "academic", "uses": ["analyze", "share"]}
+  ],
+  "documents": [
+    {"id": "essay", "source": "Tom Okafor", "terms": "CC-BY",
+     "excerpts": [{"passage": "epigraph", "from": "poem"}]},
+    {"id": "lecture", "source": "Ines Duarte", "terms": "CC-BY-ND",
+     "excerpts": [{"passage": "opening", "from": "poem"}]}
+  ],
+  "other_works": [
+    {"id": "poem", "source": "Li Wen", "terms": "CC-BY-NC"}
+  ],
+  "answers": [
+    {"ref": "L-1", "work": "poem", "license": "CC-BY-NC", "outcome": "granted",
+     "permissions": ["sell"], "acknowledgment": "by kind permission of Harbor Press"}
+  ]
+}
