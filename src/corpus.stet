@@ -75,6 +75,7 @@ pub spec fn Corpus.is_read_from(self, given: Catalog) -> Bool {
     and @editions == given.editions
     and @documents == given.documents.map(entry => entry.id)
     and has_answers(@answers, given.answers)
+    and has_acknowledgments(@acknowledgments, given.answers)
 }
 
 pub spec fn has_answers(by_work: Map<Text, List<Answer>>, listed: [Answer]) -> Bool {
@@ -84,6 +85,27 @@ pub spec fn has_answers(by_work: Map<Text, List<Answer>>, listed: [Answer]) -> B
     and every id, group in by_work {
       every answer in group { answer.work == id and listed.has(answer) }
     }
+}
+
+pub spec fn has_acknowledgments(
+  by_work: Map<Text, List<Acknowledgment>>,
+  listed: [Answer],
+) -> Bool {
+  opaque
+
+  (every answer in listed {
+    answer.acknowledgment is none
+      or by_work.get(answer.work) is some(group) and any asked in group { asked.grant == answer }
+  })
+    and every id, group in by_work {
+      every asked in group { asked.grant.work == id and asked.is_read_from(listed) }
+    }
+}
+
+pub spec fn Acknowledgment.is_read_from(self, listed: [Answer]) -> Bool {
+  listed.get(@position) == @grant
+    and @grant.acknowledgment is some(written)
+    and (standard_spelling(written) returns _ and @words == standard_spelling(written))
 }
 
 pub spec fn has_licenses(licenses: Map<Text, License>, listed: [License]) -> Bool {
@@ -181,8 +203,15 @@ fn index_works(entries: [Entry]) -> Map<Text, Work> fails Invalid {
 }
 
 fn index_acknowledgments(listed: [Answer]) -> Map<Text, List<Acknowledgment>> {
+  claim has_acknowledgments(result, listed)
+
   var found = List<Acknowledgment>()
   for position, grant in listed {
+    invariant every asked in found { asked.is_read_from(listed) }
+    invariant every done in listed[..position] {
+      done.acknowledgment is none or any asked in found { asked.grant == done }
+    }
+
     written = grant.acknowledgment else continue
     found.push(Acknowledgment { grant, words: standard_spelling(written), position })
   }

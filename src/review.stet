@@ -1,12 +1,14 @@
 // Reviews every document for one edition.
 import json { Json }
 import ./admission { Decision }
-import ./attribution { Dues, has_no_repeats, is_list_for }
+import ./attribution { Dues, has_no_repeats, is_list_for, owes_credit }
 import ./catalog { Edition }
 import ./clearance { Clearance }
 import ./corpus { Corpus }
 import ./requests { Request }
 import ./survey { Retained }
+
+part proofs/review
 
 pub data Review is Json {
   edition: Text,
@@ -36,24 +38,34 @@ pub fn of_edition(corpus: Corpus, edition: Edition) -> Review {
   Review { edition: edition.name, decisions, attributions, requests }
 }
 
-spec fn all_retained(decisions: [Decision]) -> [Retained] {
+pub spec fn all_retained(decisions: [Decision]) -> [Retained] {
   decisions.flat_map(decision => decision.retained)
 }
 
 fn all_attributions(rules: Clearance, decisions: [Decision]) -> List<Text> {
+  proved require every decision in decisions {
+    is_list_for(rules, decision.retained, decision.attributions)
+  }
+
   claim has_no_repeats(result) and is_list_for(rules, all_retained(decisions), result)
 
   // It's quicker to join the documents' lists, but with acknowledgments that could repeat a source.
   if rules.corpus.acknowledgments.is_empty() {
-    return Set.of(decisions.flat_map(decision => decision.attributions)).keys()
+    sources = Set.of(decisions.flat_map(decision => decision.attributions)).keys()
+    proof plain_lists_join(rules, decisions, sources)
+    return sources
   }
 
   var dues = Dues {}
-  for decision in decisions {
-    for kept in decision.retained { dues.add(rules, kept) }
+  for at, decision in decisions {
+    invariant dues.are_for(rules, all_retained(decisions[..at]))
+
+    dues.add_all(rules, decision.retained)
   }
 
-  dues.lines()
+  lines = dues.lines()
+  proof attribution.met_dues_make_the_list(dues, rules, all_retained(decisions), lines)
+  lines
 }
 
 spec fn is_from(decisions: [Decision], request: Request) -> Bool {

@@ -1,0 +1,45 @@
+// Why an edition's list is right, whichever way it's gathered.
+part of attribution
+
+pub spec fn bare_credits(sources: [Text]) -> [Credit] {
+  sources.map(source => Credit { source, acknowledgments: [] })
+}
+
+pub proof fn met_dues_make_the_list(
+  dues: Dues,
+  rules: Clearance,
+  retained: [Retained],
+  lines: [Text],
+) {
+  require dues.are_for(rules, retained)
+  require any credits: List<Credit> { dues.are_met_by(credits) and spells_out(lines, credits) }
+  claim is_list_for(rules, retained, lines)
+}
+
+// The lines are exactly the sources of the texts whose licenses need attribution.
+pub spec fn has_just_sources(rules: Clearance, retained: [Retained], lines: [Text]) -> Bool {
+  every source: Text {
+    lines.has(source) == any kept in retained { owes_credit(rules, kept, source) }
+  }
+}
+
+pub proof fn plain_list_is_sources(rules: Clearance, retained: [Retained], lines: [Text]) {
+  require rules.corpus.acknowledgments.is_empty(), is_list_for(rules, retained, lines)
+  claim has_just_sources(rules, retained, lines)
+
+  prove every credits: List<Credit> {
+    if are_due(rules, retained, credits) and spells_out(lines, credits) {
+      has_just_sources(rules, retained, lines)
+    }
+  } by {
+    prove every credit in credits { credit.acknowledgments.is_empty() } by {
+      prove if credit.acknowledgments.first() is some(words) {
+        not credit.acknowledgments.has(words)
+      }
+    }
+
+    prove every source: Text {
+      lines.has(source) == credits.map(credit => credit.source).has(source)
+    }
+  }
+}
