@@ -34,6 +34,15 @@ pub spec fn owes_mention(rules: Clearance, kept: Retained, source: Str) -> Bool 
 pub data Credit { source: Text, acknowledgments: List<Text> }
 
 pub fn Credit.line(self) -> Text {
+  claim if @acknowledgments.is_empty() { result == @source }
+  claim result.starts_with(@source) and every words in @acknowledgments { result.contains(words) }
+
+  prove every words in @acknowledgments {
+    (@source.bytes + " (" + @acknowledgments.join("; ") + ")").contains(words)
+  } by {
+    joining_keeps(@source.bytes + " (", @acknowledgments, "; ", ")", words)
+  }
+
   if @acknowledgments.is_empty() { @source } else { "{@source} ({@acknowledgments.join("; ")})" }
 }
 

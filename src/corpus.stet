@@ -243,7 +243,7 @@ fn read_terms(entry: Entry) -> Terms? fails Invalid {
 
 // Two spellings that differ only in spacing, in layout marks, or in how an accent is encoded, are
 // one source, or one acknowledgment.
-fn standard_spelling(source: Str) -> Text {
+pub fn standard_spelling(source: Str) -> Text {
   unmarked = unicode.split_where(source, is_layout_mark).join("")
   unicode.nfc(unicode.words(unmarked).join(" "))
 }

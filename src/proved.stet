@@ -1,9 +1,10 @@
 // The harm that a decision must never do, worded from a reader's side and not from the rules'.
 import ./admission { Removal, decide, names }
+import ./attribution { is_list_for, owes_thanks }
 import ./catalog { Answer, Catalog, Edition, Entry, License }
 import ./clearance { Clearance, has_known_terms }
 import ./contents { Version, translates }
-import ./corpus { Corpus }
+import ./corpus { Corpus, standard_spelling }
 import ./requests { Request, may_request }
 import ./survey { Retained, is_lawful, keeps }
 import ./terms
@@ -263,4 +264,51 @@ pub proof fn no_letter_is_wasted(given: Catalog, edition: Edition, document: Tex
 proof fn allowed_is_welcome(given: Catalog, rules: Clearance, request: Request) {
   require rules.corpus.is_read_from(given), may_request(rules, request)
   claim is_welcome(given, rules.edition, request)
+}
+
+// The answer lets the edition do something with the text that one of its licenses wouldn't.
+spec fn makes_an_exception(
+  given: Catalog,
+  edition: Edition,
+  answer: Answer,
+  kept: Retained,
+) -> Bool {
+  any row in given.licenses {
+    kept.licenses.has(row.name)
+      and is_grant_for(answer, edition, row, kept)
+      and ((any use in answer.permissions {
+        not row.permits.has(use)
+          and (edition.uses.has(use)
+            or kept.text.is_translated and given.to_translate.has(use)
+            or kept.is_cut and given.to_cut.has(use))
+      })
+        or any waived in answer.waivers {
+          row.obligations.has(waived) and not edition.accepts.has(waived)
+        })
+  }
+}
+
+// An owner who made an exception finds their words in the list, on a line that starts with the
+// text's source. `decide` and `of_edition` both claim `is_list_for`, so this holds of their lists.
+pub proof fn no_owner_goes_unthanked(
+  given: Catalog,
+  rules: Clearance,
+  retained: [Retained],
+  lines: [Text],
+  kept: Retained,
+  answer: Answer,
+  words: Text,
+) {
+  require rules.corpus.is_read_from(given), is_list_for(rules, retained, lines)
+  require retained.has(kept), rules.corpus.works.has(kept.text.work)
+  require given.answers.has(answer), makes_an_exception(given, rules.edition, answer, kept)
+  require answer.acknowledgment is some(written)
+    and standard_spelling(written) returns _
+    and standard_spelling(written) == words
+  claim any line in lines {
+    line.starts_with(rules.corpus.works[kept.text.work].source) and line.contains(words)
+  }
+
+  source = rules.corpus.works[kept.text.work].source
+  prove owes_thanks(rules, kept, source, words)
 }

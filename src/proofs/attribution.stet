@@ -1,4 +1,4 @@
-// Why an edition's list is right, whichever way it's gathered.
+// Why a list is right whichever way it's gathered, and why a line loses no acknowledgment.
 part of attribution
 
 pub spec fn bare_credits(sources: [Text]) -> [Credit] {
@@ -41,5 +41,21 @@ pub proof fn plain_list_is_sources(rules: Clearance, retained: [Retained], lines
     prove every source: Text {
       lines.has(source) == credits.map(credit => credit.source).has(source)
     }
+  }
+}
+
+proof fn joining_keeps(head: [u8], parts: [[u8]], separator: [u8], tail: [u8], wanted: [u8]) {
+  require parts.has(wanted)
+  claim (head + parts.join(separator) + tail).contains(wanted)
+  decreases parts.size
+
+  last = parts[parts.size - 1]
+  whole = head + parts.join(separator) + tail
+  if last == wanted {
+    prove appears_at(whole, wanted, whole.size - tail.size - wanted.size)
+  } else {
+    others = parts[..parts.size - 1]
+    joining_keeps(head, others, separator, separator + last + tail, wanted)
+    prove whole == head + others.join(separator) + (separator + last + tail)
   }
 }
