@@ -38,7 +38,7 @@ pub fn of_edition(corpus: Corpus, edition: Edition) -> Review {
   Review { edition: edition.name, decisions, attributions, requests }
 }
 
-pub spec fn all_retained(decisions: [Decision]) -> [Retained] {
+spec fn all_retained(decisions: [Decision]) -> [Retained] {
   decisions.flat_map(decision => decision.retained)
 }
 

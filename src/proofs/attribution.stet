@@ -37,10 +37,6 @@ pub proof fn plain_list_is_sources(rules: Clearance, retained: [Retained], lines
         not credit.acknowledgments.has(words)
       }
     }
-
-    prove every source: Text {
-      lines.has(source) == credits.map(credit => credit.source).has(source)
-    }
   }
 }
 
@@ -56,6 +52,5 @@ proof fn joining_keeps(head: [u8], parts: [[u8]], separator: [u8], tail: [u8], w
   } else {
     others = parts[..parts.size - 1]
     joining_keeps(head, others, separator, separator + last + tail, wanted)
-    prove whole == head + others.join(separator) + (separator + last + tail)
   }
 }

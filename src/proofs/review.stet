@@ -21,8 +21,8 @@ proof fn plain_lists_join(rules: Clearance, decisions: [Decision], sources: [Tex
   }
 
   bare = attribution.bare_credits(sources)
-  prove bare.map(credit => credit.source) == sources
-  prove attribution.spells_out(sources, bare)
+  prove bare.map(credit => credit.source) == sources  // Each source has one credit,
+  prove attribution.spells_out(sources, bare)         // whose line is just that source.
   prove attribution.are_due(rules, all_retained(decisions), bare)
 }
 
