@@ -31,7 +31,7 @@ a built-in meaning. Fields in brackets are optional.
 | `editions` | For each: `name`, the `uses` that every text has to permit, and the obligations that it [`accepts`] |
 | `documents` | The candidates. For each: `id`, the `source` to credit, [`terms`], the work that it's a [`translation_of`], its [`excerpts`], each with a `passage` name and the work that it's `from`, and whether its owner is [`untraceable`] |
 | [`other_works`] | Works that are only quoted or translated, in the same form |
-| [`answers`] | What owners have said. For each: your `ref` for the letter, the `work`, the `license`, an `outcome` of `granted` or `refused`, the [`permissions`] and [`waivers`] that it's about, and the [`editions`] where it applies, if not in all |
+| [`answers`] | What owners have said. For each: your `ref` for the letter, the `work`, the `license`, an `outcome` of `granted` or `refused`, the [`permissions`] and [`waivers`] that it's about, the [`editions`] where it applies, if not in all, and a grant's [`acknowledgment`] |
 
 - **Terms** are license names joined by `AND` and `OR`, with parentheses, as in
   `CC-BY OR (Archive AND CC0)`. `AND` binds tighter. The first alternative that suits the edition is
@@ -48,7 +48,12 @@ a built-in meaning. Fields in brackets are optional.
   work's original or what it quotes. Grants add up, and count when an alternative is chosen. A text's
   line names each grant that supplies something which it needs and its license lacks, as in
   `use poem under CC-BY-NC by grant L-1`. The JSON has those refs in `grants`.
-- **A refusal, or an untraceable owner,** changes no verdict. What was refused isn't requested again,
+- **An acknowledgment** follows the source in the attribution list of each document and edition that
+  relies on its grant, as in `Li Wen (by kind permission of Harbor Press)`, even if the licenses need no
+  attribution. A source is still named once. All that its retained texts owe share the parentheses,
+  joined by `; `, in the order that the grants are listed and without repeats. Their spelling is tidied
+  and compared as a source's is.
+ an untraceable owner,** changes no verdict. What was refused isn't requested again,
   and nothing is requested about an untraceable work.
 - **A document's requests** would together give it its best outcome: the one it would get if all that
   may still be requested were granted, and any unknown terms that may be asked about turned out to
@@ -57,8 +62,9 @@ a built-in meaning. Fields in brackets are optional.
   first.
 - **An answer makes the catalog invalid** if its work or one of its editions isn't listed, its list of
   editions is empty, its license isn't both in the table and in the work's terms, it has neither a
-  permission nor a waiver, or it grants what another refuses in the same edition. test/answers/ has
-  catalogs with answers, and their reports.
+  permission nor a waiver, its acknowledgment is blank, it's a refusal with an acknowledgment, or it
+  grants what another refuses in the same edition. test/answers/ has catalogs with answers, and their
+  reports.
 
 ## What's proved
 
@@ -78,8 +84,11 @@ The proofs cover every catalog and edition, whenever the library returns an answ
 - A document is only excluded, or a passage removed, if there's no way to keep it under those rules.
   Nor is there a way to keep the text that the reason blames. Refusals and untraceable owners play no
   part in those rules.
-- The attribution list of a document or an edition names each source once. It has exactly the sources
-  of retained texts whose chosen licenses need attribution, so none that's only in a removed passage.
+- The attribution list of a document or an edition has one credit for each source, and no line twice.
+  It has exactly the sources of retained texts whose chosen licenses need attribution, or that rely on
+  a grant with an acknowledgment. So it has none that's only in a removed passage.
+- A source's credit has the acknowledgment of each grant that its retained texts rely on, once, and no
+  other. Its line starts with the source and holds those words. With none, it's just the source.
 - No request is about an untraceable work, or for anything that was refused for that work, license and
   edition. An edition's list has only its documents' requests.
 - A document's requests are for an outcome that no other allowed requests could better, by keeping a
@@ -92,9 +101,10 @@ The proofs cover every catalog and edition, whenever the library returns an answ
 
 ## Where the proofs stop, and what's only tested
 
-- **Reading.** The proofs start from a `Catalog`, and take "terms" and "source" to mean whatever the
-  parser and the matching of spellings return. Those two, reading the JSON, and which catalogs are
-  refused are tested. The parser is tried on every run of up to seven words from a set of six.
+- **Reading.** The proofs start from a `Catalog`, and take "terms", "source" and "acknowledgment" to
+  mean whatever the parser and the matching of spellings return. Those two, reading the JSON, and which
+  catalogs are refused are tested. The parser is tried on every run of up to seven words from a set of
+  six.
 - **Granting.** The proof about requests supposes that an exception amends one license for one work,
   and that whatever was unknown allows everything and holds no further texts. Tests amend generated
   catalogs in that way, and decide again. The proof counts a missing license once for each work that
@@ -106,6 +116,9 @@ The proofs cover every catalog and edition, whenever the library returns an answ
   text's grants and of an edition's sources, and an edition's list of requests are compared with a plain
   model. The generated catalogs vary the table, the editions, `to_translate`, `to_cut`, nested terms,
   answers and untraceable owners.
+- **Acknowledgments.** Their order and the punctuation around them are compared with the model. The
+  proved rules for verdicts, licenses and requests don't mention acknowledgments. That a review is
+  otherwise exactly the same without them is only tested, on generated catalogs.
 - **Printing.** What the report's lines say, which document they're under, and that there are no
   others are tested, by reading generated reports back, with odd names too. The JSON, the command and
   calling the library from another project are only tested.
@@ -122,4 +135,5 @@ twice as long takes four times as much.
 
 100,000 answers about as many works add little, though checking them takes about 20 MB for each edition
 that they apply in. A work's answers are gone through whenever it's judged, so 1,000 about one work that
-100,000 documents quote take up to 10 seconds.
+100,000 documents quote take up to 10 seconds, or about 30 if each has an acknowledgment and is relied
+on. 100,000 acknowledgments for as many works add 0.2 seconds and 100 MB.
