@@ -337,6 +337,14 @@ test "a review matches the model when many texts owe acknowledgments" (seed: u64
   for edition in given.editions { expect_review(Model { given, edition }) }
 }
 
+test "requests for the same permissions in another order are one request" {
+  documents = [samples.work("a", "BY", translates: "c"), samples.work("b", "BY", ["c"])]
+  others = [samples.work("c", "ND", ["lost"]), samples.untraceable(samples.work("lost", ""))]
+  given = Catalog { ..catalog_of(documents, others), to_cut: ["cut", "translate"] }
+  expect review.of_edition(Corpus(given), open).requests.map(each => each.documents) == [["a", "b"]]
+  expect_review(Model { given, edition: open })
+}
+
 // Splits each request into requests for a single permission or waiver.
 fn smallest_pieces(requests: [Request]) -> List<Request> {
   requests.flat_map(request => {
@@ -382,7 +390,7 @@ fn Model.granting(self, requests: [Request]) -> Model {
       :license_entry(name) => licenses.push_unique(License { ..free, name })
       :exception(gap) => for edit license in licenses {
         if license.name == "{gap.license}-{request.work}" {
-          license.permits.extend(gap.missing_permissions)
+          license.permits.extend(gap.missing_permissions.sorted())
           license.obligations.retain(obligation => not gap.unmet_obligations.has(obligation))
         }
       }
