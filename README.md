@@ -53,7 +53,7 @@ a built-in meaning. Fields in brackets are optional.
   attribution. A source is still named once. All that its retained texts owe share the parentheses,
   joined by `; `, in the order that the grants are listed and without repeats. Their spelling is tidied
   and compared as a source's is.
- an untraceable owner,** changes no verdict. What was refused isn't requested again,
+- **A refusal, or an untraceable owner,** changes no verdict. What was refused isn't requested again,
   and nothing is requested about an untraceable work.
 - **A document's requests** would together give it its best outcome: the one it would get if all that
   may still be requested were granted, and any unknown terms that may be asked about turned out to
@@ -84,20 +84,26 @@ The proofs cover every catalog and edition, whenever the library returns an answ
 - A document is only excluded, or a passage removed, if there's no way to keep it under those rules.
   Nor is there a way to keep the text that the reason blames. Refusals and untraceable owners play no
   part in those rules.
-- The attribution list of a document or an edition has one credit for each source, and no line twice.
-  It has exactly the sources of retained texts whose chosen licenses need attribution, or that rely on
-  a grant with an acknowledgment. So it has none that's only in a removed passage.
-- A source's credit has the acknowledgment of each grant that its retained texts rely on, once, and no
-  other. Its line starts with the source and holds those words. With none, it's just the source.
+- The attribution list of a document or an edition credits just the sources of retained texts whose
+  chosen licenses need attribution, or that rely on a grant with an acknowledgment. So it has none that's
+  only in a removed passage. Each source gets one line, and no line is repeated, so two sources share a
+  line if their credits read exactly alike.
+- A source's line starts with the source, and holds the acknowledgment of each grant that its retained
+  texts rely on. A grant that they don't rely on adds nothing. With no acknowledgment, the line is just
+  the source.
 - No request is about an untraceable work, or for anything that was refused for that work, license and
-  edition. An edition's list has only its documents' requests.
-- A document's requests are for an outcome that no other allowed requests could better, by keeping a
-  text that it loses or by leaving whole a text that it cuts. With all of them granted, every text in
-  that outcome has terms that suit. With any one permission, waiver or question withheld, some text
-  doesn't.
+  edition.
+- A document's requests aim at its best outcome: no other allowed requests would keep a text that it
+  loses, or leave whole a text that it cuts. Untraceable works with unknown terms are an exception, as
+  described below.
+- If all of a document's requests are granted, every text in that outcome has terms that suit. If one
+  permission or waiver is withheld, or one question goes unanswered, some text doesn't.
 - A document that's admitted whole has no requests. If nothing in the catalog is refused or
   untraceable, every other document has some, and they're for admitting it whole.
-- The text report has a line for each verdict, each removal and each of the edition's sources.
+- Each request in an edition's list comes from one of its documents. That the list leaves out nothing
+  that they need is only tested. It's the only list of requests that the text report prints.
+- The text report has a line for each verdict, each removal and each entry in the edition's attribution
+  list.
 
 ## Where the proofs stop, and what's only tested
 
@@ -105,20 +111,21 @@ The proofs cover every catalog and edition, whenever the library returns an answ
   mean whatever the parser and the matching of spellings return. Those two, reading the JSON, and which
   catalogs are refused are tested. The parser is tried on every run of up to seven words from a set of
   six.
-- **Granting.** The proof about requests supposes that an exception amends one license for one work,
-  and that whatever was unknown allows everything and holds no further texts. Tests amend generated
-  catalogs in that way, and decide again. The proof counts a missing license once for each work that
-  names it, though one row settles them all. So it's proved that an untraceable work only counts on a
-  row that's requested for another work, but only tested that it does whenever it can. That no request
-  is repeated, and that the alternative with the least to ask is the one that's requested, are only
-  tested.
-- **Reasons and orders.** Which text a reason blames and for what, the order of a decision's lists, of a
-  text's grants and of an edition's sources, and an edition's list of requests are compared with a plain
-  model. The generated catalogs vary the table, the editions, `to_translate`, `to_cut`, nested terms,
-  answers and untraceable owners.
-- **Acknowledgments.** Their order and the punctuation around them are compared with the model. The
-  proved rules for verdicts, licenses and requests don't mention acknowledgments. That a review is
-  otherwise exactly the same without them is only tested, on generated catalogs.
+- **Granting.** The proofs about requests suppose that a grant amends one license for one work, and that
+  whatever was unknown turns out to allow everything and to hold no further texts. Tests amend generated
+  catalogs in that way, and decide again. It's only tested that no request is repeated, and that the
+  alternative with the least to ask is the one that's requested.
+- **Licenses that are missing from the table.** A document asks for one under each traceable work that
+  names it. The proofs count each of those requests as needed, though adding the license once settles
+  them all. Adding it can also save an untraceable work. It's proved that a document only counts on that
+  if it requests the license for another work. It's only tested that it does count on it when its best
+  outcome keeps that other work. Otherwise the license isn't requested, even if it would help.
+- **Reasons and orders.** Which text a reason blames and for what, the order of texts, removals, grants
+  and sources, and an edition's list of requests are compared with a plain model. The generated catalogs
+  vary the table, the editions, `to_translate`, `to_cut`, nested terms, answers and untraceable owners.
+- **Acknowledgments.** That a line prints each of them once, in order, with nothing else but the
+  parentheses and semicolons, is compared with the model. That they change no verdict, license or
+  request is tested on generated catalogs. The proved rules for those hold with or without them.
 - **Printing.** What the report's lines say, which document they're under, and that there are no
   others are tested, by reading generated reports back, with odd names too. The JSON, the command and
   calling the library from another project are only tested.
@@ -135,5 +142,6 @@ twice as long takes four times as much.
 
 100,000 answers about as many works add little, though checking them takes about 20 MB for each edition
 that they apply in. A work's answers are gone through whenever it's judged, so 1,000 about one work that
-100,000 documents quote take up to 10 seconds, or about 30 if each has an acknowledgment and is relied
-on. 100,000 acknowledgments for as many works add 0.2 seconds and 100 MB.
+100,000 documents quote take up to 10 seconds. If all of them are relied on and have different refs,
+that's about 25 seconds and 6 GB, or a minute if each has an acknowledgment. 100,000 acknowledgments for
+as many works add 0.2 seconds and 100 MB.
