@@ -47,3 +47,49 @@ These all follow README.md or NOTES.md, but could hurt a user. The likeliest to 
    神, is credited with U+795E. NOTES.md only mentions accents, spacing and marks.
 9. **A contradiction is missed if the catalog lists no editions.** A grant and a refusal of the same
    permission are both accepted, and in an edition that a library caller passes, the grant wins.
+
+## 2027-01-07, a second look at the same code
+
+**No bug found.** This review looked where the one above didn't, and its nine points still stand.
+
+### What was tried
+- The curators' routine, on 6,000 random catalogs with two editions: answer one request at random, and
+  decide again until none is left, 42,000 answers in all. Every request could be entered as it was
+  worded, none came back once it was answered, and no document ever lost a text. An edition's list always
+  had an entry for each of its documents' requests.
+- At each of those steps, shuffling the licenses, works, excerpts and answers changed no verdict,
+  license, grant or credit, and no document's requests, apart from their order.
+- Every Unicode character in a source, against Python's normalization. The text report differed from the
+  JSON only for control characters and 128 private-use ones, from U+10FE80.
+- Each field of a catalog left out, or given 15 odd values. Terms with comments, a NUL, commas or `WITH`
+  are refused, and never read in part.
+- Odd and repeated options, closed input and output, UTF-16, and Windows line ends.
+- From another project: a catalog and a review written as JSON and read back, an unlisted document or
+  edition, and 200,000 calls of `decide`, which matched `review_edition` and took about a second.
+- Size: a million documents took 8 seconds and 2.2 GB, and 1,000 editions of 2,000 documents took 6
+  seconds. 100,000 missing licenses, unlisted works or translations of one work each took under a second.
+
+### For the owner to decide
+None of these breaks SPEC.md, README.md or NOTES.md, but each could hurt a user. The likeliest to matter
+come first.
+
+1. **A quotation that's listed on a translation is taken to be untranslated.** A translated essay quotes
+   a CC-BY-ND poem, which the translator translated too. If curators list the excerpt on the translation,
+   which is the text that they have in hand, it's admitted whole, with `use poem under CC-BY-ND`. The
+   passage is only removed if it's listed on the original. If it's listed on both, the report says both
+   to remove it and to use the poem, and credits the poet. README.md doesn't say where to list it.
+2. **A bilingual edition loses its facing translation.** A CC-BY work quotes a CC-BY-ND translation of
+   itself. The translation is removed, since it "holds a passage that would have to be removed", and its
+   translator is to be asked for `adapt`. No such passage exists: the translation is taken to hold all of
+   the work, and so a translation of itself. NOTES.md has the way around it, which is to list the
+   original alone as a work of its own, but the report gives no hint of that.
+3. **`--edition` given twice drops the first.** `-e open -e academic` prints only the academic edition,
+   and exits with 0.
+4. **One owner can be listed twice for the same permission.** A poem's license lacks `sell` and `adapt`.
+   One document quotes it, and another translates it. The edition's list has both "permit sell, adapt"
+   and "permit sell", and doesn't say that the first makes the second needless.
+5. **Requests are slow for a work that combines very many licenses.** A collection's terms join one
+   consent form for each speaker by `AND`, none of them permits `sell`, and 10,000 documents quote it.
+   With 50 forms an edition takes 3 seconds, with 100 it takes 19, and with 200 it takes two minutes. If
+   all 200 suit, it takes 4 seconds. This isn't counted as a bug, since it takes hundreds of different
+   licenses on one work, but README.md doesn't mention the cost.
