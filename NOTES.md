@@ -1,11 +1,7 @@
 # Notes
 
 ## Open questions
-- **How is a source credited if its texts owe different acknowledgments, or only some owe one?**
-  Crediting each text by itself would list both "Li Wen" and "Li Wen (by kind permission)", against
-  rule 4 and SPEC.md. So the source has one entry, with the acknowledgments of all its retained texts
-  in that document or edition, in the order that the grants are listed. The entry doesn't say which
-  text each is for.
+None.
 
 ## Rules that must always hold
 1. A text with unknown terms is never admitted, as a document, as a passage, or as the original of a
