@@ -43,6 +43,12 @@ test "a removal moves the document to an alternative that allows cutting" {
   expect decision([work("a", "ND OR BY", ["lost"])]).retained[0].licenses == ["BY"]
 }
 
+test "a quotation that's listed on a translation is removed if it may not be translated" {
+  works = [work("a", "BY", ["c"], translates: "b"), work("b", "BY"), work("c", "ND")]
+  expect removed(works) == ["from c in a"]
+  expect decision(works).attributions == ["A", "B"]
+}
+
 test "a quotation may stay as it was written, and go where it's translated" {
   works = [work("a", "BY", ["c"], translates: "b"), work("b", "BY", ["c"]), work("c", "ND")]
   expect removed(works) == ["from c in b"]
