@@ -159,10 +159,8 @@ fn Model.choice(self, part: Part, is_cut: Bool) -> List<Text>? {
 // `around` has the parts that we're already inside, so that mutual quotation comes to an end.
 fn Model.is_whole(self, part: Part, around: [Part] = []) -> Bool {
   if around.has(part) { return true }
-  entry = @entry(part) else return false
   @choice(part, is_cut: false) is not none
-    and (entry.translation_of is not some(original) or @is_whole((original, true), around + [part]))
-    and entry.excerpts.all(excerpt => @is_whole((excerpt.from, part.1), around + [part]))
+    and @inside(part).all(inner => @is_whole(inner, around + [part]))
 }
 
 fn Model.can_stay(self, part: Part) -> Bool {
@@ -199,9 +197,14 @@ fn Model.reason(self, part: Part) -> Reason {
   panic("it can stay")
 }
 
+// Every excerpt that's listed on a translation counts as in translation, with all that it holds.
+fn quoted_part(part: Part, entry: Entry, excerpt: Excerpt) -> Part {
+  if entry.translation_of is none { (excerpt.from, part.1) } else { (excerpt.from, true) }
+}
+
 fn Model.inside(self, part: Part) -> List<Part> {
   entry = @entry(part) else return []
-  quoted: List<Part> = entry.excerpts.map(excerpt => (excerpt.from, part.1))
+  quoted: List<Part> = entry.excerpts.map(excerpt => quoted_part(part, entry, excerpt))
   if entry.translation_of is some(original) { [(original, true)] + quoted } else { quoted }
 }
 
@@ -262,7 +265,7 @@ fn Model.decision(self, document: Str) -> Decision {
     retained.push(Retained { text: version(part), is_cut, licenses, grants })
 
     for excerpt in entry.excerpts {
-      quoted: Part = (excerpt.from, part.1)
+      quoted = quoted_part(part, entry, excerpt)
       if @can_stay(quoted) { continue }
       removals.push(Removal {
         passage: excerpt.passage,

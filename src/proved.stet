@@ -226,6 +226,74 @@ proof fn cleared_is_allowed(given: Catalog, rules: Clearance, kept: Retained) {
   claim catalog_allows(given, rules.edition, kept)
 }
 
+// The curators list one of these texts as a translation.
+spec fn has_a_translation(given: Catalog, texts: [Version]) -> Bool {
+  any text in texts {
+    any entry in given.documents + given.other_works {
+      entry.id == text.work and entry.translation_of is not none
+    }
+  }
+}
+
+// Whatever a reader finds inside a translation, however deep, is there under licenses or grants
+// that allow translating it.
+pub proof fn nothing_is_translated_without_leave(
+  given: Catalog,
+  edition: Edition,
+  document: Text,
+  route: [Version],
+) {
+  claim if Corpus(given) returns corpus {
+    if decide(corpus, edition, document) returns decision {
+      if decision.verdict is not :exclude(_)
+          and is_left_in(corpus, document, decision.verdict.removals(), route) {
+        every at, text in route {
+          not has_a_translation(given, route[..at]) or any kept in decision.retained {
+            kept.text == text.in_translation() and catalog_allows(given, edition, kept)
+          }
+        }
+      }
+    }
+  }
+
+  if Corpus(given) returns corpus {
+    if decide(corpus, edition, document) returns decision {
+      rules = Clearance { corpus, edition }
+      removals = decision.verdict.removals()
+      if decision.verdict is not :exclude(_) and is_left_in(corpus, document, removals, route) {
+        what_is_left_is_retained(rules, document, decision.retained, removals, route)
+        prove every kept in decision.retained { catalog_allows(given, edition, kept) } by {
+          cleared_is_allowed(given, rules, kept)
+        }
+
+        prove every at, text in route {
+          if has_a_translation(given, route[..at]) { text.is_translated }
+        } by {
+          translation_reaches_inward(given, corpus, document, removals, route, at)
+        }
+      }
+    }
+  }
+}
+
+proof fn translation_reaches_inward(
+  given: Catalog,
+  corpus: Corpus,
+  document: Str,
+  removals: [Removal],
+  route: [Version],
+  at: Int,
+) {
+  require corpus.is_read_from(given), is_left_in(corpus, document, removals, route)
+  require 0 <= at < route.size
+  claim if has_a_translation(given, route[..at]) { route[at].is_translated }
+  decreases at
+
+  if at > 0 {
+    translation_reaches_inward(given, corpus, document, removals, route, at - 1)
+  }
+}
+
 // The request asks for a permission or a waiver that this answer refused for this edition.
 spec fn repeats(request: Request, edition: Edition, answer: Answer) -> Bool {
   answer.outcome is :refused
