@@ -8,7 +8,8 @@ None.
    translation.
 2. Every retained passage permits the edition's uses, however deep inside other excerpts it is, and
    asks for nothing that the edition won't do. Grants count as part of its terms.
-3. Nothing is translated or cut unless its terms or a grant allow that.
+3. Nothing is translated or cut unless its terms or a grant allow that. All that's inside a translation
+   counts as translated.
 4. An attribution list names every required source exactly once, and none that was removed.
 5. Nothing is excluded or removed if its terms offer a way to keep it.
 6. If all of a document's requests are granted, it gets its best outcome, and none of them is needless.

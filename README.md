@@ -39,7 +39,9 @@ a built-in meaning. Fields in brackets are optional.
 - **Terms are unknown** if they're missing or blank, if they name any license that isn't in the table,
   or if the work isn't listed at all.
 - **A translation** needs its own terms and its original's. If the original can't be published, nor
-  can the translation.
+  can the translation. A catalog can't say whether a quotation was translated, so every excerpt that's
+  listed on a translation or its original counts as in translation, with all that it holds. If a
+  quotation wasn't translated, list it on a work that holds both it and the translation as excerpts.
 - **A passage** that can't be published is removed. If the text around it may not be cut, that text
   goes too, and so on out to the document. A passage is named by the text that quotes it, and has to be
   removed wherever the document holds that text. A work as written and the same work in translation
@@ -78,6 +80,8 @@ The proofs cover every catalog and edition, whenever the library returns an answ
   licenses that meet its terms, permit the edition's uses and ask only for what the edition accepts.
   They also permit translating it and cutting it, where that's done. Only a grant that names that work
   and license, and applies in that edition, can make up for what a license lacks.
+- Nothing inside a translation is kept, at any depth, unless its licenses or a grant allow translating
+  it. That goes for the translation's own excerpts as well as its original.
 - A text counts as cut just if a passage is removed from it, or from a text inside it.
 - A text's licenses are those of the first alternative that suits, at each `OR`, counting grants. It
   cites exactly the grants that it relies on.

@@ -37,7 +37,8 @@ pub spec fn names(removals: [Removal], within: Version, passage: Str) -> Bool {
 // The passage exists, and is taken from the work that the removal says.
 pub spec fn is_passage(corpus: Corpus, removal: Removal) -> Bool {
   any excerpt in contents.excerpts(corpus, removal.within) {
-    excerpt.passage == removal.passage and removal.within.quoted_in(excerpt) == removal.quoted
+    excerpt.passage == removal.passage
+      and removal.within.quoted_in(corpus, excerpt) == removal.quoted
   }
 }
 
@@ -82,7 +83,7 @@ pub fn decide(corpus: Corpus, edition: Edition, document: Str) -> Decision {
   // Every passage of a retained text is either retained too or named for removal, and never both.
   claim every kept in result.retained {
     every excerpt in contents.excerpts(corpus, kept.text) {
-      keeps(result.retained, kept.text.quoted_in(excerpt))
+      keeps(result.retained, kept.text.quoted_in(corpus, excerpt))
         or names(result.verdict.removals(), kept.text, excerpt.passage)
     }
   }
@@ -226,7 +227,7 @@ fn barred_passages(found: Survey, within: Version) -> List<Removal> {
   }
 
   contents.excerpts(found.rules.corpus, within).filter_map(excerpt => {
-    quoted = within.quoted_in(excerpt)
+    quoted = within.quoted_in(found.rules.corpus, excerpt)
     if not found.barred.has(quoted) { return none }
     Removal { passage: excerpt.passage, within, quoted, reason: found.why_barred(quoted) }
   })
@@ -234,6 +235,7 @@ fn barred_passages(found: Survey, within: Version) -> List<Removal> {
 
 spec fn names_barred_passages(found: Survey, within: Version, removals: [Removal]) -> Bool {
   every excerpt in contents.excerpts(found.rules.corpus, within) {
-    not found.barred.has(within.quoted_in(excerpt)) or names(removals, within, excerpt.passage)
+    not found.barred.has(within.quoted_in(found.rules.corpus, excerpt))
+      or names(removals, within, excerpt.passage)
   }
 }

@@ -50,9 +50,10 @@ test "a quotation that's listed on a translation is removed if it may not be tra
 }
 
 test "a quotation may stay as it was written, and go where it's translated" {
-  works = [work("a", "BY", ["c"], translates: "b"), work("b", "BY", ["c"]), work("c", "ND")]
+  translation: List<Entry> = [work("t", "BY", translates: "b"), work("b", "BY", ["c"])]
+  works = [work("a", "BY", ["t", "c"]), work("c", "ND")] + translation
   expect removed(works) == ["from c in b"]
-  expect decision(works).retained.map(kept => kept.text.work) == ["a", "b", "c"]
+  expect decision(works).retained.map(kept => kept.text.work) == ["a", "t", "c", "b"]
 }
 
 test "works that quote each other are both kept" {

@@ -16,9 +16,15 @@ pub spec fn translates(corpus: Corpus, outer: Version, inner: Version) -> Bool {
     and id == inner.work
 }
 
-// Whatever a translated text quotes is translated along with it.
+// Whatever a translated text quotes is translated along with it. A catalog can't say whether a
+// translation's own quotations were translated, so to be safe they count as translated too.
+pub fn translates_quotations(corpus: Corpus, outer: Version) -> Bool {
+  outer.is_translated
+    or corpus.works.get(outer.work) is some(work) and work.translation_of is not none
+}
+
 pub spec fn quotes(corpus: Corpus, outer: Version, inner: Version) -> Bool {
-  inner.is_translated == outer.is_translated
+  inner.is_translated == translates_quotations(corpus, outer)
     and corpus.works.get(outer.work) is some(work)
     and any excerpt in work.excerpts { excerpt.from == inner.work }
 }
@@ -47,17 +53,18 @@ pub fn excerpts(corpus: Corpus, outer: Version) -> [Excerpt] {
   work.excerpts
 }
 
-pub fn Version.quoted_in(self, excerpt: Excerpt) -> Version {
-  claim result.work == excerpt.from and result.is_translated == @is_translated
+pub fn Version.quoted_in(self, corpus: Corpus, excerpt: Excerpt) -> Version {
+  claim result.work == excerpt.from and result.is_translated == translates_quotations(corpus, self)
 
-  Version { work: excerpt.from, is_translated: @is_translated }
+  Version { work: excerpt.from, is_translated: translates_quotations(corpus, self) }
 }
 
 // Returns the texts that this one holds directly.
 pub fn parts(corpus: Corpus, outer: Version) -> List<Version> {
   claim every inner: Version { result.has(inner) == holds(corpus, outer, inner) }
 
-  originals(corpus, outer) + excerpts(corpus, outer).map(excerpt => outer.quoted_in(excerpt))
+  originals(corpus, outer)
+    + excerpts(corpus, outer).map(excerpt => outer.quoted_in(corpus, excerpt))
 }
 
 // Returns a text and all that it holds, at any depth, nearest first. It leaves out the skipped

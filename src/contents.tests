@@ -3,10 +3,16 @@ import ./samples { corpus_of, work }
 fn plain(id: Str) -> Version { Version { work: id } }
 fn translated(id: Str) -> Version { Version { work: id, is_translated: true } }
 
-test "a translation holds its original's quotations in translation, and its own as they are" {
-  corpus = corpus_of([work("a", "BY", ["c"], translates: "b"), work("b", "BY", ["c"])])
+test "a translation holds its original's quotations in translation, and its own too" {
+  corpus = corpus_of([work("a", "BY", ["c"], translates: "b"), work("b", "BY", ["d"])])
   expect everything_in(corpus, plain("a"))
-    == [plain("a"), translated("b"), plain("c"), translated("c")]
+    == [plain("a"), translated("b"), translated("c"), translated("d")]
+}
+
+test "a quotation beside a translation stays as it was written" {
+  corpus = corpus_of([work("a", "BY", ["b", "c"]), work("b", "BY", ["c"], translates: "d")])
+  expect everything_in(corpus, plain("a"))
+    == [plain("a"), plain("b"), plain("c"), translated("d"), translated("c")]
 }
 
 test "works that quote each other are each visited once" {

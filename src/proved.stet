@@ -18,7 +18,7 @@ spec fn is_left_in(corpus: Corpus, document: Str, removals: [Removal], route: [V
     } else {
       translates(corpus, route[at - 1], text)
         or any excerpt in contents.excerpts(corpus, route[at - 1]) {
-          route[at - 1].quoted_in(excerpt) == text
+          route[at - 1].quoted_in(corpus, excerpt) == text
             and not names(removals, route[at - 1], excerpt.passage)
         }
     }
@@ -84,7 +84,8 @@ proof fn what_is_left_is_retained(
   require is_lawful(rules, retained), keeps(retained, Version { work: document })
   require every kept in retained {
     every excerpt in contents.excerpts(rules.corpus, kept.text) {
-      keeps(retained, kept.text.quoted_in(excerpt)) or names(removals, kept.text, excerpt.passage)
+      keeps(retained, kept.text.quoted_in(rules.corpus, excerpt))
+        or names(removals, kept.text, excerpt.passage)
     }
   }
 
@@ -98,9 +99,10 @@ proof fn what_is_left_is_retained(
 
 // Whether the entry says that `outer` holds `inner`, as its original or in a passage that stays.
 spec fn leaves_in(entry: Entry, removals: [Removal], outer: Version, inner: Version) -> Bool {
+  is_translated = outer.is_translated or entry.translation_of is not none
   entry.id == outer.work
     and (inner.is_translated and entry.translation_of is some(id) and id == inner.work
-      or inner.is_translated == outer.is_translated and any excerpt in entry.excerpts {
+      or inner.is_translated == is_translated and any excerpt in entry.excerpts {
         excerpt.from == inner.work and not names(removals, outer, excerpt.passage)
       })
 }

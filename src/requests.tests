@@ -86,7 +86,8 @@ test "nothing is requested for a text that would go anyway" {
 }
 
 test "a work that may not be translated is still requested as it was written" {
-  works = [work("a", "BY", ["c"], translates: "b"), work("b", "BY", ["c"]), work("c", "CLOSED")]
+  translation: List<Entry> = [work("t", "BY", translates: "b"), work("b", "BY", ["c"])]
+  works = [work("a", "BY", ["t", "c"]), work("c", "CLOSED")] + translation
   expect wanted(works, [refusal("L", "c", "CLOSED", ["translate"])])
     == [exception("c", "CLOSED", ["share", "sell"])]
 }

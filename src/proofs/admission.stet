@@ -23,7 +23,8 @@ proof fn cut_means_removed(found: Survey, retained: [Retained], removals: [Remov
 
   require every kept in retained {
     every excerpt in contents.excerpts(corpus, kept.text) {
-      keeps(retained, kept.text.quoted_in(excerpt)) or names(removals, kept.text, excerpt.passage)
+      keeps(retained, kept.text.quoted_in(corpus, excerpt))
+        or names(removals, kept.text, excerpt.passage)
     }
   }
 
@@ -112,7 +113,7 @@ proof fn whole_means_fit(found: Survey, retained: [Retained]) {
   require is_lawful(found.rules, retained), keeps(retained, found.root)
   require every kept in retained {
     every excerpt in contents.excerpts(found.rules.corpus, kept.text) {
-      keeps(retained, kept.text.quoted_in(excerpt))
+      keeps(retained, kept.text.quoted_in(found.rules.corpus, excerpt))
     }
   }
 
