@@ -45,6 +45,12 @@ test "a refusal with an acknowledgment is named, even if that's blank" {
     == [`the answer "L-9" is a refusal, so it can't have an acknowledgment`]
 }
 
+test "a grant can't go without an acknowledgment if its letter has one for the work" {
+  thanked = thanking("with thanks", grant("L-1", "a", "NC", ["cut"]))
+  expect faults([thanked, grant("L-1", "a", "NC", ["sell"])]).map(fault => fault.text())
+    == [`the answer "L-1" has an acknowledgment on only some of its grants about "a"`]
+}
+
 test "nothing may be both granted and refused in one edition" {
   yes = grant("yes", "a", "SA", ["sell"], ["share-alike"])
   no = each(

@@ -6,7 +6,7 @@ cases=$(dirname "$0")/answers
 
 for name in grant grants-add-up grant-reaches-no-further refusal best-outcome untraceable \
   acknowledgment acknowledgments-add-up acknowledgment-without-attribution acknowledgment-removed \
-  acknowledgment-in-translation; do
+  acknowledgment-in-translation letter-about-two-works; do
   "$PROGRAM" - < "$cases/$name.json" > out
   diff "$cases/$name.out" out
 done
@@ -32,3 +32,6 @@ grep -q L-9 err
 
 expect_invalid blank-acknowledgment
 grep -q 'blank acknowledgment' err
+
+expect_invalid half-acknowledged-letter
+grep -q L-1 err
