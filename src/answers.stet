@@ -33,12 +33,24 @@ pub fn Fault.text(self) -> Text {
   "the answer \"{@ref}\" {flaw}"
 }
 
+// If one of a letter's grants about a work has an acknowledgment, they all have.
+pub spec fn acknowledge_whole_letters(answers: [Answer]) -> Bool {
+  every answer in answers {
+    answer.outcome is :refused or answer.acknowledgment is not none or every other in answers {
+      not (other.ref == answer.ref and other.work == answer.work and other.outcome is :granted)
+        or other.acknowledgment is none
+    }
+  }
+}
+
 // Returns the first flaw of each answer that has one.
 pub fn faults_in(
   given: Catalog,
   licenses: Map<Text, License>,
   works: Map<Text, Work>,
 ) -> List<Fault> {
+  claim if result.is_empty() { acknowledge_whole_letters(given.answers) }
+
   var first_refs = Map<(Point, Outcome), Text>()
   for answer in given.answers {
     for point in points_of(answer, given.editions) {

@@ -92,3 +92,43 @@ test "every answer at fault is named, and no other" {
     `the answer "L-5" contradicts "L-4" about "sell" in the edition "academic"`,
   ]
 }
+
+// No two of these contradict each other, since what's refused is never what's granted.
+data Sketch { is_first_ref: Bool, subject: Subject, is_for_open: Bool, reply: Reply }
+
+table Subject | work: Str | license: Str {
+  a_under_nc  | "a"       | "NC"
+  a_under_sa  | "a"       | "SA"
+  b_under_nc  | "b"       | "NC"
+}
+
+table Reply   | outcome: Outcome | permission: Str | words: Str {
+  no          | :refused         | "cut"           | ""
+  yes         | :granted         | "sell"          | ""
+  with_thanks | :granted         | "sell"          | "with thanks"
+  by_consent  | :granted         | "sell"          | "by consent"
+}
+
+fn answer_from(sketch: Sketch) -> Answer {
+  Answer {
+    ref: if sketch.is_first_ref { "L" } else { "M" },
+    work: sketch.subject.work,
+    license: sketch.subject.license,
+    outcome: sketch.reply.outcome,
+    permissions: [sketch.reply.permission],
+    editions: if sketch.is_for_open { ["open"] } else { ["academic"] },
+    acknowledgment: if sketch.reply.words == "" { none } else { sketch.reply.words },
+  }
+}
+
+test "a letter's bare grants are at fault just if it has another kind" (sketches: [Sketch; 5]) {
+  answers = sketches.map(answer_from)
+  grants = answers.filter(answer => answer.outcome is :granted)
+  letters = grants.group_by(each => (each.ref, each.work))
+  at_fault = grants.filter(each => {
+    each.acknowledgment is none
+      and not letters[(each.ref, each.work)].all(other => other.acknowledgment is none)
+  })
+
+  expect faults(answers).map(fault => fault.ref) == at_fault.map(each => each.ref)
+}

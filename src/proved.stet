@@ -382,3 +382,30 @@ pub proof fn no_owner_goes_unthanked(
   source = rules.corpus.works[kept.text.work].source
   prove owes_thanks(rules, kept, source, words)
 }
+
+// The answer is a part of this letter that grants something for the text, and asks to be thanked.
+spec fn asks_for_thanks(answer: Answer, ref: Str, kept: Retained) -> Bool {
+  answer.ref == ref
+    and answer.work == kept.text.work
+    and answer.outcome is :granted
+    and answer.acknowledgment is not none
+}
+
+// A text that cites a letter which asks for thanks relies on a part of it that does. So by
+// `no_owner_goes_unthanked`, that part's words are in the document's list and the edition's.
+pub proof fn no_letter_is_cited_without_thanks(
+  given: Catalog,
+  edition: Edition,
+  document: Text,
+  kept: Retained,
+  ref: Text,
+) {
+  require kept.grants.has(ref), any answer in given.answers { asks_for_thanks(answer, ref, kept) }
+  claim if Corpus(given) returns corpus {
+    if decide(corpus, edition, document) returns decision {
+      not decision.retained.has(kept) or any answer in given.answers {
+        asks_for_thanks(answer, ref, kept) and makes_an_exception(given, edition, answer, kept)
+      }
+    }
+  }
+}
