@@ -21,6 +21,7 @@ None.
 10. A document or an edition that relies on a grant carries its acknowledgment, and a grant that it
     doesn't rely on adds nothing.
 11. An acknowledgment changes no verdict, no choice of license and no request.
+12. A text that cites a letter carries an acknowledgment if that letter has one for its work.
 
 ## Other rules
 - One license that isn't in the table makes all of a text's terms unknown, as in "CC-BY OR Mystery".
@@ -44,7 +45,10 @@ None.
 - Works may quote each other, or themselves.
 - A work that one document holds both as written and in translation is judged separately for each.
 - A source is credited if any retained text needs it, even if another of its texts was removed.
-- An acknowledgment belongs to its own answer, and not to others that share the ref.
+- If a letter's grants about a work have different acknowledgments, a text carries only those of the
+  grants that it relies on.
+- A grant's acknowledgment counts even if it's blank, or the grant has another fault. So its letter's
+  grants about that work are at fault too if they have none. One on a refusal doesn't count.
 - Two credits that read exactly alike are listed once, as when one source is "Li Wen (with thanks)" and
   another is "Li Wen", with that acknowledgment.
 - A document's texts are listed nearest first, with an original before the excerpts beside it.

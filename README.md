@@ -54,7 +54,9 @@ a built-in meaning. Fields in brackets are optional.
   relies on its grant, as in `Li Wen (by kind permission of Harbor Press)`, even if the licenses need no
   attribution. A source is still named once. All that its retained texts owe share the parentheses,
   joined by `; `, in the order that the grants are listed and without repeats. Their spelling is tidied
-  and compared as a source's is.
+  and compared as a source's is. If one of a letter's grants about a work has an acknowledgment, they
+  all need one, though the words may differ. Use a separate ref for a part of a letter that needs no
+  acknowledgment.
 - **A refusal, or an untraceable owner,** changes no verdict. What was refused isn't requested again,
   and nothing is requested about an untraceable work.
 - **A document's requests** would together give it its best outcome: the one it would get if all that
@@ -65,8 +67,8 @@ a built-in meaning. Fields in brackets are optional.
 - **An answer makes the catalog invalid** if its work or one of its editions isn't listed, its list of
   editions is empty, its license isn't both in the table and in the work's terms, it has neither a
   permission nor a waiver, its acknowledgment is blank, it's a refusal with an acknowledgment, or it
-  grants what another refuses in the same edition. test/answers/ has catalogs with answers, and their
-  reports.
+  grants what another refuses in the same edition. So does a grant with no acknowledgment, if another
+  grant with the same ref and work has one. test/answers/ has catalogs with answers, and their reports.
 
 ## What's proved
 
@@ -95,6 +97,8 @@ The proofs cover every catalog and edition, whenever the library returns an answ
 - A source's line starts with the source, and holds the acknowledgment of each grant that its retained
   texts rely on. A grant that they don't rely on adds nothing. With no acknowledgment, the line is just
   the source.
+- A text that cites a letter carries an acknowledgment from it, if any of that letter's grants about its
+  work has one.
 - No request is about an untraceable work, or for anything that was refused for that work, license and
   edition.
 - A document's requests aim at its best outcome: no other allowed requests would keep a text that it

@@ -14,6 +14,7 @@ pub type Flaw =
   | acknowledged_refusal
   | blank_acknowledgment
   | contradicts(ref: Text, word: Text, edition: Text)
+  | missing_acknowledgment(work: Text)
 
 pub fn Fault.text(self) -> Text {
   flaw = match @flaw {
@@ -28,6 +29,7 @@ pub fn Fault.text(self) -> Text {
     :blank_acknowledgment => "has a blank acknowledgment"
     :contradicts(other, word, edition) =>
       "contradicts \"{other}\" about \"{word}\" in the edition \"{edition}\""
+    :missing_acknowledgment(id) => "has an acknowledgment on only some of its grants about \"{id}\""
   }
 
   "the answer \"{@ref}\" {flaw}"
@@ -58,9 +60,11 @@ pub fn faults_in(
     }
   }
 
+  acknowledged = acknowledged_letters(given.answers)
   given.answers.filter_map(answer => {
     flaw = own_flaw(answer, given.editions, licenses, works)
       else contradiction(answer, given.editions, first_refs)
+      else missing_acknowledgment(answer, acknowledged)
     Fault { ref: answer.ref, flaw: try flaw }
   })
 }
@@ -120,4 +124,29 @@ fn contradiction(
   }
 
   none
+}
+
+// All that one letter says about one work. A text's line cites it as a whole.
+data Letter { ref: Text, work: Text }
+
+fn letter_of(answer: Answer) -> Letter { Letter { ref: answer.ref, work: answer.work } }
+
+fn acknowledged_letters(answers: [Answer]) -> Set<Letter> {
+  claim every answer in answers {
+    answer.outcome is :refused or answer.acknowledgment is none or result.has(letter_of(answer))
+  }
+
+  var letters = Set<Letter>()
+  for answer in answers {
+    if answer.outcome is :granted and answer.acknowledgment is not none {
+      letters.add(letter_of(answer))
+    }
+  }
+
+  letters
+}
+
+fn missing_acknowledgment(answer: Answer, acknowledged: Set<Letter>) -> Flaw? {
+  if answer.outcome is :refused or answer.acknowledgment is not none { return none }
+  if acknowledged.has(letter_of(answer)) { :missing_acknowledgment(answer.work) } else { none }
 }

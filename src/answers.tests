@@ -51,6 +51,15 @@ test "a grant can't go without an acknowledgment if its letter has one for the w
     == [`the answer "L-1" has an acknowledgment on only some of its grants about "a"`]
 }
 
+test "a grant's acknowledgment counts for its letter even if it's at fault, and a refusal's doesn't" {
+  bare = grant("L", "a", "NC", ["sell"])
+  expect faults([bare, thanking(" ", bare)]).map(fault => fault.flaw)
+    == [:missing_acknowledgment("a"), :blank_acknowledgment]
+  expect faults([bare, thanking("thanks", refusal("L", "a", "NC", ["cut"]))])
+      .map(fault => fault.flaw)
+    == [:acknowledged_refusal]
+}
+
 test "nothing may be both granted and refused in one edition" {
   yes = grant("yes", "a", "SA", ["sell"], ["share-alike"])
   no = each(

@@ -25,8 +25,11 @@ test "a grant that isn't relied on adds nothing, though it shares its ref with o
     only_in(["academic"], grant("L", "a", "NC", ["sell"])),
   )
 
-  answers = [thanking("unused", unused), grant("L", "a", "NC", ["sell"])]
-  expect lists([work("a", "CLOSED OR NC")], answers) == [["A"], ["A"]]
+  works = [work("a", "CLOSED OR NC")]
+  expect lists(works, [thanking("unused", unused), may_sell("a", "used")])
+    == [["A (used)"], ["A (used)"]]
+  expect lists(works, [thanking("unused", unused), grant("M", "a", "NC", ["sell"])])
+    == [["A"], ["A"]]
 }
 
 test "acknowledgments are tidied and compared as sources are" {

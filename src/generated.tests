@@ -64,8 +64,20 @@ pub fn any_catalog(seed: u64, number: Int) -> Catalog {
     editions,
     documents: entries[..4],
     other_works: entries[4..],
-    answers,
+    answers: with_separate_refs(answers),
   }
+}
+
+// A part of a letter that needs no acknowledgment takes a ref of its own, as README.md says.
+fn with_separate_refs(answers: [Answer]) -> List<Answer> {
+  answers.map(answer => {
+    is_bare = answer.outcome is :granted and answer.acknowledgment is none
+    is_letter_thanked = answers.any(other => {
+      (other.ref, other.work) == (answer.ref, answer.work) and other.acknowledgment is not none
+    })
+
+    if is_bare and is_letter_thanked { Answer { ..answer, ref: "{answer.ref}b" } } else { answer }
+  })
 }
 
 // Returns none if what it draws would make the catalog invalid.
@@ -159,7 +171,7 @@ pub fn leaning_on_grants(given: Catalog) -> Catalog {
     given.licenses.map(license => License { ..license, permits: license.permits.first_items(1) })
   var documents = given.documents
   for at, edit entry in documents { entry.source = sources[at % 2] }
-  Catalog { ..given, licenses, documents, answers }
+  Catalog { ..given, licenses, documents, answers: with_separate_refs(answers) }
 }
 
 // Bits of a report, and what else could make a name hard to pick out of a line.

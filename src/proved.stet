@@ -1,12 +1,13 @@
 // The harm that a decision must never do, worded from a reader's side and not from the rules'.
 import ./admission { Removal, decide, names }
+import ./answers { acknowledge_whole_letters }
 import ./attribution { is_list_for, owes_thanks }
 import ./catalog { Answer, Catalog, Edition, Entry, License }
 import ./clearance { Clearance, has_known_terms }
 import ./contents { Version, translates }
 import ./corpus { Corpus, standard_spelling }
 import ./requests { Request, may_request }
-import ./survey { Retained, is_lawful, keeps }
+import ./survey { Retained, cites_its_grants, is_lawful, keeps }
 import ./terms
 
 // A reader who starts at the document can get to each of these texts from the one before it,
@@ -391,21 +392,54 @@ spec fn asks_for_thanks(answer: Answer, ref: Str, kept: Retained) -> Bool {
     and answer.acknowledgment is not none
 }
 
-// A text that cites a letter which asks for thanks relies on a part of it that does. So by
-// `no_owner_goes_unthanked`, that part's words are in the document's list and the edition's.
+spec fn carries_thanks(lines: [Text], source: Str, answer: Answer) -> Bool {
+  answer.acknowledgment is some(written)
+    and standard_spelling(written) returns _
+    and any line in lines {
+      line.starts_with(source) and line.contains(standard_spelling(written))
+    }
+}
+
+// A text that cites a letter is never credited bare if the letter asks for thanks for its work.
+// `decide` claims `cites_its_grants` of each text, so this too holds of both kinds of list.
 pub proof fn no_letter_is_cited_without_thanks(
   given: Catalog,
-  edition: Edition,
-  document: Text,
+  rules: Clearance,
+  retained: [Retained],
+  lines: [Text],
   kept: Retained,
   ref: Text,
 ) {
+  require rules.corpus.is_read_from(given), acknowledge_whole_letters(given.answers)
+  require is_list_for(rules, retained, lines), cites_its_grants(rules, kept)
+  require retained.has(kept), rules.corpus.works.has(kept.text.work)
   require kept.grants.has(ref), any answer in given.answers { asks_for_thanks(answer, ref, kept) }
-  claim if Corpus(given) returns corpus {
-    if decide(corpus, edition, document) returns decision {
-      not decision.retained.has(kept) or any answer in given.answers {
-        asks_for_thanks(answer, ref, kept) and makes_an_exception(given, edition, answer, kept)
-      }
+  claim any answer in given.answers {
+    asks_for_thanks(answer, ref, kept)
+      and carries_thanks(lines, rules.corpus.works[kept.text.work].source, answer)
+  }
+
+  cited_letter_makes_an_exception(given, rules, kept, ref)
+  prove every answer in given.answers {
+    if asks_for_thanks(answer, ref, kept)
+        and makes_an_exception(given, rules.edition, answer, kept) {
+      carries_thanks(lines, rules.corpus.works[kept.text.work].source, answer)
     }
+  } by {
+    if answer.acknowledgment is some(written) and standard_spelling(written) returns words {
+      no_owner_goes_unthanked(given, rules, retained, lines, kept, answer, words)
+    }
+  }
+}
+
+proof fn cited_letter_makes_an_exception(
+  given: Catalog,
+  rules: Clearance,
+  kept: Retained,
+  ref: Text,
+) {
+  require rules.corpus.is_read_from(given), cites_its_grants(rules, kept), kept.grants.has(ref)
+  claim any answer in given.answers {
+    answer.ref == ref and makes_an_exception(given, rules.edition, answer, kept)
   }
 }
