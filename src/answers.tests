@@ -32,6 +32,15 @@ test "an answer has to be about a permission or a waiver" {
   expect flaws(grant("L", "a", "SA", [], ["share-alike"])) == []
 }
 
+test "a misspelled permission or waiver is named" {
+  found =
+    faults([refusal("L-2", "a", "NC", ["Sell"]), grant("L-3", "a", "SA", [], ["share_alike"])])
+  expect found.map(fault => fault.text()) == [
+    `the answer "L-2" names the permission "Sell", which nothing in the catalog permits or needs`,
+    `the answer "L-3" names the obligation "share_alike", which no license has`,
+  ]
+}
+
 test "an acknowledgment has to have something to see" {
   sell = grant("L", "a", "NC", ["sell"])
   expect flaws(thanking("with thanks", sell)) == []

@@ -35,3 +35,9 @@ grep -q 'blank acknowledgment' err
 
 expect_invalid half-acknowledged-letter
 grep -q L-1 err
+
+expect_invalid misspelled-permission
+grep -q 'L-2.*Sell' err
+
+expect_invalid misspelled-waiver
+grep -q 'L-3.*register_readers' err
