@@ -45,13 +45,34 @@ pub spec fn acknowledge_whole_letters(answers: [Answer]) -> Bool {
   }
 }
 
+spec fn mentions_permission(given: Catalog, word: Str) -> Bool {
+  (any license in given.licenses { license.permits.has(word) })
+    or (any edition in given.editions { edition.uses.has(word) })
+    or given.to_translate.has(word)
+    or given.to_cut.has(word)
+}
+
+spec fn mentions_obligation(given: Catalog, word: Str) -> Bool {
+  any license in given.licenses { license.obligations.has(word) }
+}
+
+// No answer names a permission or an obligation that the rest of the catalog never mentions.
+pub spec fn use_known_words(given: Catalog) -> Bool {
+  every answer in given.answers {
+    (every word in answer.permissions { mentions_permission(given, word) })
+      and every word in answer.waivers { mentions_obligation(given, word) }
+  }
+}
+
 // Returns the first flaw of each answer that has one.
 pub fn faults_in(
   given: Catalog,
   licenses: Map<Text, License>,
   works: Map<Text, Work>,
 ) -> List<Fault> {
-  claim if result.is_empty() { acknowledge_whole_letters(given.answers) }
+  claim if result.is_empty() {
+    use_known_words(given) and acknowledge_whole_letters(given.answers)
+  }
 
   var first_refs = Map<(Point, Outcome), Text>()
   for answer in given.answers {

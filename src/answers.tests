@@ -1,8 +1,14 @@
-import ./samples { answered, grant, only_in, refusal, thanking, work }
+import ./corpus { Corpus }
+import ./generated { any_catalog }
+import ./samples { catalog_of, grant, only_in, refusal, thanking, work }
 
-fn faults(answers: [Answer]) -> List<Fault> {
+fn with_answers(answers: [Answer]) -> Catalog {
   works = [work("a", "NC OR SA"), work("b", "NC OR Mystery"), work("unstated", "")]
-  _ = answered(works, answers) catch e {
+  Catalog { ..catalog_of(works), answers }
+}
+
+fn faults_of(given: Catalog) -> List<Fault> {
+  _ = Corpus(given) catch e {
     :bad_answers(found) = e else panic("only the answers are wrong")
     return found
   }
@@ -10,6 +16,7 @@ fn faults(answers: [Answer]) -> List<Fault> {
   []
 }
 
+fn faults(answers: [Answer]) -> List<Fault> { faults_of(with_answers(answers)) }
 fn flaws(answer: Answer) -> List<Flaw> { faults([answer]).map(fault => fault.flaw) }
 
 test "an answer has to name a listed work, and listed editions if it names any" {
@@ -149,4 +156,48 @@ test "a letter's bare grants are at fault just if it has another kind" (sketches
   })
 
   expect faults(answers).map(fault => fault.ref) == at_fault.map(each => each.ref)
+}
+
+test "a slip in any word of any answer is reported, and nothing else is" (seed: u64) {
+  given = any_catalog(seed, 0)
+  for at, answer in given.answers {
+    for word in answer.permissions + answer.waivers {
+      for slip in [word.upper_ascii(), "{word} ", "{word[1..]}", ""] {
+        var slipped = copy given
+        slipped.answers[at].permissions =
+          answer.permissions.map(each => if each == word { slip } else { each })
+        slipped.answers[at].waivers =
+          answer.waivers.map(each => if each == word { slip } else { each })
+        found = faults_of(slipped)
+        expect found.map(fault => fault.ref) == [answer.ref]
+        expect found[0].text().contains("\"{slip}\"")
+      }
+    }
+  }
+}
+
+table Place    | makes_permission: Bool | makes_obligation: Bool {
+  permits      | true                   | false
+  uses         | true                   | false
+  to_translate | true                   | false
+  to_cut       | true                   | false
+  obligations  | false                  | true
+  accepts      | false                  | false
+}
+
+test "one mention of a word is enough, if it's in the right place" {
+  place = each(Place.all)
+  var given = with_answers([grant("P", "a", "NC", ["lend"]), refusal("W", "a", "NC", [], ["lend"])])
+  match place {
+    :permits => given.licenses[0].permits.push("lend")
+    :uses => given.editions[1].uses = ["lend"]
+    :to_translate => given.to_translate.push("lend")
+    :to_cut => given.to_cut.push("lend")
+    :obligations => given.licenses[0].obligations.push("lend")
+    :accepts => given.editions[1].accepts.push("lend")
+  }
+
+  refs = faults_of(given).map(fault => fault.ref)
+  expect refs.has("P") != place.makes_permission
+  expect refs.has("W") != place.makes_obligation
 }

@@ -136,6 +136,7 @@ pub spec fn Work.is_read_from(self, entry: Entry) -> Bool {
 
 pub fn Corpus.new(given: Catalog) -> Corpus fails Invalid {
   claim if succeeds { result.is_read_from(given) }
+  claim if succeeds { answers.use_known_words(given) }
   claim if succeeds { answers.acknowledge_whole_letters(given.answers) }
 
   licenses = index_licenses(given.licenses)
