@@ -22,6 +22,7 @@ None.
     doesn't rely on adds nothing.
 11. An acknowledgment changes no verdict, no choice of license and no request.
 12. A text that cites a letter carries an acknowledgment if that letter has one for its work.
+13. No accepted answer names a permission or an obligation that the rest of the catalog never mentions.
 
 ## Other rules
 - One license that isn't in the table makes all of a text's terms unknown, as in "CC-BY OR Mystery".
@@ -39,7 +40,9 @@ None.
 - The whole catalog is refused for an unknown field, a name that's listed twice, terms that can't be
   parsed, an edition with no uses, or a work that's a translation of itself, however indirectly.
 - A catalog that's refused for its answers names every answer at fault, with the first fault of each.
-  An answer's `editions` can't be null, since that would open a grant to every edition. Nor can its
+  A missing acknowledgment comes last, and an unknown word just before it. Only the first such word is
+  named, taking permissions before waivers.
+- An answer's `editions` can't be null, since that would open a grant to every edition. Nor can its
   `acknowledgment`.
 - An answer with no `editions` also applies in one that a caller passes and the catalog doesn't list.
 - Works may quote each other, or themselves.

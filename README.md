@@ -69,6 +69,9 @@ a built-in meaning. Fields in brackets are optional.
   permission nor a waiver, its acknowledgment is blank, it's a refusal with an acknowledgment, or it
   grants what another refuses in the same edition. So does a grant with no acknowledgment, if another
   grant with the same ref and work has one. test/answers/ has catalogs with answers, and their reports.
+- **An answer's words have to be the catalog's,** or the catalog is invalid. Each permission has to be
+  in a license's `permits`, a listed edition's `uses`, `to_translate` or `to_cut`, and each waiver in a
+  license's `obligations`. A permission that's used only by an edition that a caller passes doesn't count.
 
 ## What's proved
 
@@ -76,6 +79,8 @@ The proofs cover every catalog and edition, whenever the library returns an answ
 
 - A corpus has exactly its catalog's licenses, editions, documents, works and answers, and each work has
   its entry's source, terms, original and excerpts. So no listed excerpt or original goes unjudged.
+- No accepted answer names a permission or an obligation that the rest of the catalog never mentions.
+  This is checked on every catalog, and it's proved that the check misses none.
 - A text with unknown terms is never admitted, whether as a document, a passage or an original,
   and whatever has been granted.
 - If you remove the passages that a decision names, every text that's left, at any depth, is under
@@ -116,9 +121,11 @@ The proofs cover every catalog and edition, whenever the library returns an answ
 ## Where the proofs stop, and what's only tested
 
 - **Reading.** The proofs start from a `Catalog`, and take "terms", "source" and "acknowledgment" to
-  mean whatever the parser and the matching of spellings return. Those two, reading the JSON, and which
-  catalogs are refused are tested. The parser is tried on every run of up to seven words from a set of
-  six.
+  mean whatever the parser and the matching of spellings return. Those two, and reading the JSON, are
+  tested. The parser is tried on every run of up to seven words from a set of six.
+- **Refusing.** It's proved that a catalog is refused for an answer's unknown word, or for a grant with
+  no acknowledgment where its letter has one. Which others are refused, that the rest are accepted, and
+  what the error says are tested.
 - **Granting.** The proofs about requests suppose that a grant amends one license for one work, and that
   whatever was unknown turns out to allow everything and to hold no further texts. Tests amend generated
   catalogs in that way, and decide again. It's only tested that no request is repeated, and that the

@@ -14,6 +14,8 @@ pub type Flaw =
   | acknowledged_refusal
   | blank_acknowledgment
   | contradicts(ref: Text, word: Text, edition: Text)
+  | unknown_permission(Text)
+  | unknown_obligation(Text)
   | missing_acknowledgment(work: Text)
 
 pub fn Fault.text(self) -> Text {
@@ -29,6 +31,9 @@ pub fn Fault.text(self) -> Text {
     :blank_acknowledgment => "has a blank acknowledgment"
     :contradicts(other, word, edition) =>
       "contradicts \"{other}\" about \"{word}\" in the edition \"{edition}\""
+    :unknown_permission(word) =>
+      "names the permission \"{word}\", which nothing in the catalog permits or needs"
+    :unknown_obligation(word) => "names the obligation \"{word}\", which no license has"
     :missing_acknowledgment(id) => "has an acknowledgment on only some of its grants about \"{id}\""
   }
 
@@ -81,10 +86,12 @@ pub fn faults_in(
     }
   }
 
+  known = vocabulary_of(given)
   acknowledged = acknowledged_letters(given.answers)
   given.answers.filter_map(answer => {
     flaw = own_flaw(answer, given.editions, licenses, works)
       else contradiction(answer, given.editions, first_refs)
+      else unknown_word(answer, known)
       else missing_acknowledgment(answer, acknowledged)
     Fault { ref: answer.ref, flaw: try flaw }
   })
@@ -142,6 +149,33 @@ fn contradiction(
     if first_refs.get((point, opposite)) is some(other) {
       return :contradicts(other, point.word, point.edition)
     }
+  }
+
+  none
+}
+
+// The words that an answer may use. Any other is taken for a slip, which would leave it unheeded.
+data Vocabulary { permissions: Set<Text>, obligations: Set<Text> }
+
+fn vocabulary_of(given: Catalog) -> Vocabulary {
+  claim every word in result.permissions { mentions_permission(given, word) }
+  claim every word in result.obligations { mentions_obligation(given, word) }
+
+  permits = given.licenses.flat_map(license => license.permits)
+  uses = given.editions.flat_map(edition => edition.uses)
+  Vocabulary {
+    permissions: Set.of(permits + uses + given.to_translate + given.to_cut),
+    obligations: Set.of(given.licenses.flat_map(license => license.obligations)),
+  }
+}
+
+fn unknown_word(answer: Answer, known: Vocabulary) -> Flaw? {
+  for word in answer.permissions {
+    if not known.permissions.has(word) { return :unknown_permission(word) }
+  }
+
+  for word in answer.waivers {
+    if not known.obligations.has(word) { return :unknown_obligation(word) }
   }
 
   none

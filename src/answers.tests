@@ -101,6 +101,16 @@ test "answers don't contradict each other if they're about different things" {
   expect faults([yes, other]) == []
 }
 
+test "an unknown word comes after a contradiction, and before a missing acknowledgment" {
+  slip = grant("L", "a", "NC", ["sell", "Cut", "Share"], ["Share-alike"])
+  expect flaws(slip) == [:unknown_permission("Cut")]
+  expect flaws(thanking(" ", slip)) == [:blank_acknowledgment]
+  expect faults([slip, refusal("M", "a", "NC", ["sell"])])[0].flaw
+    == :contradicts("M", "sell", "open")
+  expect faults([slip, thanking("thanks", grant("L", "a", "NC", ["cut"]))])
+    == [Fault { ref: "L", flaw: :unknown_permission("Cut") }]
+}
+
 test "every answer at fault is named, and no other" {
   found = faults([
     grant("L-1", "a", "NC", ["sell"]),

@@ -57,7 +57,7 @@ pub fn any_catalog(seed: u64, number: Int) -> Catalog {
     }
   }
 
-  Catalog {
+  without_unknown_words(Catalog {
     licenses,
     to_translate: some_of(edit rng, permissions, 0.35),
     to_cut: some_of(edit rng, permissions, 0.35),
@@ -65,7 +65,24 @@ pub fn any_catalog(seed: u64, number: Int) -> Catalog {
     documents: entries[..4],
     other_works: entries[4..],
     answers: with_separate_refs(answers),
+  })
+}
+
+// An answer may only use words that the rest of its catalog has.
+fn without_unknown_words(given: Catalog) -> Catalog {
+  var answers = given.answers
+  for edit answer in answers {
+    answer.permissions.retain(word => {
+      given.licenses.any(license => license.permits.has(word))
+        or given.editions.any(edition => edition.uses.has(word))
+        or (given.to_translate + given.to_cut).has(word)
+    })
+
+    answer.waivers.retain(word => given.licenses.any(license => license.obligations.has(word)))
   }
+
+  answers.retain(answer => answer.permissions.size + answer.waivers.size > 0)
+  Catalog { ..given, answers }
 }
 
 // A part of a letter that needs no acknowledgment takes a ref of its own, as README.md says.
@@ -150,11 +167,11 @@ fn some_of(edit rng: Rng, words: [Text], chance: F64) -> List<Text> {
 
 // The same catalog, with a row left out of its table, so that works often share a missing license.
 pub fn without_license(given: Catalog, name: Str) -> Catalog {
-  Catalog {
+  without_unknown_words(Catalog {
     ..given,
     licenses: given.licenses.filter(license => license.name != name),
     answers: given.answers.filter(answer => answer.license != name),
-  }
+  })
 }
 
 // The same catalog, with less in its table, every answer a yes and two sources for its documents,
@@ -171,7 +188,12 @@ pub fn leaning_on_grants(given: Catalog) -> Catalog {
     given.licenses.map(license => License { ..license, permits: license.permits.first_items(1) })
   var documents = given.documents
   for at, edit entry in documents { entry.source = sources[at % 2] }
-  Catalog { ..given, licenses, documents, answers: with_separate_refs(answers) }
+  without_unknown_words(Catalog {
+    ..given,
+    licenses,
+    documents,
+    answers: with_separate_refs(answers),
+  })
 }
 
 // Bits of a report, and what else could make a name hard to pick out of a line.

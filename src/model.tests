@@ -373,7 +373,9 @@ fn smallest_pieces(requests: [Request]) -> List<Request> {
 fn Model.granting(self, requests: [Request]) -> Model {
   everything = @edition.uses + @given.to_translate + @given.to_cut
   free = License { name: "FREE", permits: everything, needs_attribution: false }
-  var licenses: List<License> = [free], entries = @given.documents + @given.other_works
+
+  // No terms name the old rows any more, but the answers may need their words.
+  var licenses = @given.licenses + [free], entries = @given.documents + @given.other_works
   for edit entry in entries {
     words = words_of(entry.terms else "")
     for license in @given.licenses.filter(license => words.has(license.name)) {

@@ -28,6 +28,8 @@ pub fn catalog_of(documents: [Entry], other_works: [Entry] = []) -> Catalog {
       License { name: "ND", permits: ["share", "sell"], needs_attribution: true },
       License { name: "UNCUT", permits: ["share", "sell", "translate"], needs_attribution: true },
       License { name: "CLOSED", permits: [], needs_attribution: true },
+      // This makes "sell" an obligation as well as a permission, so tests can tell the two apart.
+      License { name: "TRADE", permits: [], needs_attribution: true, obligations: ["sell"] },
     ],
     to_translate: ["translate"],
     to_cut: ["cut"],
