@@ -46,6 +46,11 @@ test "unknown terms get a question" {
     == [("a", :license_entry("X")), ("b", :terms), ("c", :listing)]
 }
 
+test "terms of unknown get a question, and no advice to add that to the table" {
+  expect wanted([work("a", "unknown", ["b"]), work("b", " Unknown ")])
+    == [Request { work: "a", ask: :terms }, Request { work: "b", ask: :terms }]
+}
+
 test "a license that isn't in the table doesn't hide another that falls short" {
   entry = Request { work: "a", ask: :license_entry("X") }
   expect wanted([work("a", "NC AND X")]) == [entry, exception("a", "NC", ["sell"])]
