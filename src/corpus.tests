@@ -9,6 +9,12 @@ test "only documents are candidates, but every work is indexed" {
   expect corpus.works["b"].terms is none
 }
 
+test "unknown is a license's name within longer terms, and no other word is special" {
+  written =
+    each("(unknown)", "BY OR unknown", "unknown AND unknown", "unknown-1", "unknown.", "none")
+  expect corpus_of([work("a", written)]).works["a"].terms == terms.parse(written)
+}
+
 test "a name that could mean two things is refused" {
   expect corpus_of([work("a", "BY")], [work("a", "NC")]) fails :repeated_work("a")
   expect corpus_of([work("a", "BY", ["b", "b"])]) fails :repeated_passage("a", "from b")

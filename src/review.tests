@@ -1,3 +1,6 @@
+import random { Rng }
+import ./catalog { Catalog, License }
+import ./generated { any_catalog }
 import ./samples { corpus_of, open, work }
 
 test "a source that's removed from one document is credited if another keeps it" {
@@ -57,4 +60,37 @@ test "a missing license isn't listed under an untraceable work" {
   review = of_edition(corpus_of([samples.untraceable(work("a", "X")), work("b", "X")]), open)
   expect review.requests.map(petition => (petition.request.work, petition.documents))
     == [("b", ["b"])]
+}
+
+const spaces: List<Text> = ["", " ", "  ", "\t", "\r\n", "\u{b}", "\u{a0}", "\u{3000}", " \u{200b}"]
+
+fn any_spelling(edit rng: Rng, word: Str) -> Text {
+  var written = spaces[rng.below(spaces.size)]
+  for c in word.chars {
+    written.add(if rng.chance(0.3) { "{c}".upper_ascii() } else { "{c}" })
+  }
+
+  written + spaces[rng.below(spaces.size)]
+}
+
+fn first_review(given: Catalog) -> Review { of_edition(Corpus(given), given.editions[0]) }
+
+test "terms of unknown are reviewed just as blank ones are, whatever the table has" (seed: u64) {
+  var rng = random.new(seed), blank = any_catalog(seed, each(0..5))
+  ids = blank.documents.map(entry => entry.id).filter(_ => rng.chance(0.5))
+  blank.answers.retain(answer => not ids.has(answer.work))
+  var worded = copy blank
+  for at, edit entry in blank.documents {
+    if not ids.has(entry.id) { continue }
+    entry.terms = ""
+    written = any_spelling(edit rng, "unknown")
+    worded.documents[at].terms = written
+    if rng.chance(0.5) {
+      name = written.bytes.filter(byte => byte.is_letter()).utf8_lossy()
+      permits = worded.editions[0].uses
+      worded.licenses.push_unique(License { name, permits, needs_attribution: false })
+    }
+  }
+
+  expect first_review(worded) == first_review(blank)
 }
