@@ -36,6 +36,7 @@ None.
   marks, soft hyphens and zero-width spaces. Those marks are left out of the credit. Joiners and
   variation selectors are part of the spelling, and so is case: "Li Wen" and "LI WEN" are two sources.
 - A name or an acknowledgment is blank if it has only spaces and invisible characters.
+- The spaces in blank terms, or around `unknown`, may be any of Unicode's, including zero-width ones.
 - A license's name has only ASCII letters, digits and `. + - _`. Terms can't nest 100 parentheses deep.
 - The whole catalog is refused for an unknown field, a name that's listed twice, terms that can't be
   parsed, an edition with no uses, or a work that's a translation of itself, however indirectly.

@@ -37,7 +37,10 @@ a built-in meaning. Fields in brackets are optional.
   `CC-BY OR (Archive AND CC0)`. `AND` binds tighter. The first alternative that suits the edition is
   chosen, so write them in the order that you prefer.
 - **Terms are unknown** if they're missing or blank, if they name any license that isn't in the table,
-  or if the work isn't listed at all.
+  or if the work isn't listed at all. Terms that are just the word `unknown`, in any case and with any
+  spaces around it, count as blank, even if the table has a license of that name. Within longer terms,
+  even `(unknown)`, it's a license's name, and no other word is special. So don't add a row for a word
+  such as `TBD`, though a request may suggest it.
 - **A translation** needs its own terms and its original's. If the original can't be published, nor
   can the translation. A catalog can't say whether a quotation was translated, so every excerpt that's
   listed on a translation or its original counts as in translation, with all that it holds. If a
@@ -122,7 +125,8 @@ The proofs cover every catalog and edition, whenever the library returns an answ
 
 - **Reading.** The proofs start from a `Catalog`, and take "terms", "source" and "acknowledgment" to
   mean whatever the parser and the matching of spellings return. Those two, and reading the JSON, are
-  tested. The parser is tried on every run of up to seven words from a set of six.
+  tested, and so is which terms count as blank. The parser is tried on every run of up to seven words
+  from a set of six.
 - **Refusing.** It's proved that a catalog is refused for an answer's unknown word, or for a grant with
   no acknowledgment where its letter has one. Which others are refused, that the rest are accepted, and
   what the error says are tested.

@@ -127,7 +127,7 @@ pub spec fn Work.is_read_from(self, entry: Entry) -> Bool {
     and @excerpts == entry.excerpts
     and @is_untraceable == entry.untraceable
     and (standard_spelling(entry.source) returns _ and @source == standard_spelling(entry.source))
-    and if entry.terms is some(text) and not text.is_blank() {
+    and if entry.terms is some(text) and not terms.are_unstated(text) {
       terms.parse(text) returns stated and @terms == stated
     } else {
       @terms is none
@@ -239,7 +239,7 @@ fn read_work(entry: Entry) -> Work fails Invalid {
 
 fn read_terms(entry: Entry) -> Terms? fails Invalid {
   text = try entry.terms
-  if text.is_blank() { return none }
+  if terms.are_unstated(text) { return none }
   terms.parse(text) catch e { fail :bad_terms(entry.id, e.message) }
 }
 

@@ -158,6 +158,7 @@ spec fn catalog_allows(given: Catalog, edition: Edition, kept: Retained) -> Bool
   (any entry in given.documents + given.other_works {
     entry.id == kept.text.work
       and entry.terms is some(written)
+      and not terms.are_unstated(written)
       and terms.parse(written) returns stated
       and stated.is_met_by(kept.licenses)
       and every name: Text {

@@ -1,5 +1,6 @@
 // A text's terms, such as "CC-BY-4.0 OR (ODbL-1.0 AND CC0-1.0)", and the choice among them.
 import scan
+import unicode
 
 // `all_of` combines several terms, and `one_of` offers alternatives, in order of preference.
 pub type Terms = license(Text) | all_of(List<Terms>) | one_of(List<Terms>)
@@ -10,6 +11,13 @@ const name_bytes =
 // Whether terms can refer to a license by this name.
 pub fn is_license_name(name: Str) -> Bool {
   not name.is_empty() and name.bytes.all(c => name_bytes.has(c)) and name != "AND" and name != "OR"
+}
+
+// Whether written terms are blank, or just the word "unknown". If that were a license's name, one
+// row in the table could admit every such text.
+pub fn are_unstated(written: Str) -> Bool {
+  word = unicode.trim_where(written, c => "{c}".is_blank())
+  word.is_empty() or word.equals_no_case_ascii("unknown")
 }
 
 // Reads license names joined by AND and OR, with parentheses. AND binds tighter, as in SPDX.
