@@ -38,6 +38,12 @@ test "acknowledgments are tidied and compared as sources are" {
     == ["A (for Zoë; FOR ZOË)"]
 }
 
+test "a name with an older form of a character isn't merged with one that has the newer" {
+  older = Entry { ..work("a", "BY"), source: "\u{fa19}田" }
+  newer = Entry { ..work("b", "BY"), source: "\u{795e}田" }
+  expect lists([older, newer], []).last() == ["\u{fa19}田", "\u{795e}田"]
+}
+
 test "a source is named once, in its first place, if only some of its texts owe thanks" {
   works = [by_li(work("a", "BY", ["b"])), work("b", "BY"), by_li(work("c", "NC", ["a"]))]
   expect lists(works, [may_sell("c", "thanks")])
