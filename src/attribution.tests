@@ -1,6 +1,8 @@
+import json
 import ./catalog { Answer, Catalog, Edition, Entry }
 import ./corpus { Corpus }
 import ./generated { any_catalog, leaning_on_grants }
+import ./report
 import ./review { Review }
 import ./samples { academic, answered, grant, only_in, open, thanking, work }
 
@@ -42,6 +44,27 @@ test "a name with an older form of a character isn't merged with one that has th
   older = Entry { ..work("a", "BY"), source: "\u{fa19}田" }
   newer = Entry { ..work("b", "BY"), source: "\u{795e}田" }
   expect lists([older, newer], []).last() == ["\u{fa19}田", "\u{795e}田"]
+}
+
+test "every compatibility ideograph is printed as written, and what's around it is still tidied" {
+  for (first, last) in [(0xf900, 0xfaff), (0x2f800, 0x2fa1f)] {
+    for code in first..=last {
+      c = Char.of(u32(code)) else panic("these aren't surrogates")
+      written = " {c}\u{200e}{c}  Zoe\u{308}{c}\u{301}e\u{301}{c} "
+      tidied = "{c}{c} Zo\u{eb}{c}\u{301}\u{e9}{c}"
+      works = [work("a", "NC"), work("b", "NC")].map(entry => Entry { ..entry, source: written })
+      reviewed = review.of_edition(answered(works, [may_sell("a", written)]), open)
+      expect reviewed.attributions == ["{tidied} ({tidied})"]
+      expect report.as_text(reviewed).contains("\n  {tidied} ({tidied})\n")
+      expect report.as_text(reviewed).contains("\n  b ({tidied}): ")
+      expect json.decode<Review>(json.encode(reviewed)) == reviewed
+    }
+  }
+}
+
+test "acknowledgments that differ in the form of an ideograph are both given" {
+  answers = [may_sell("a", "\u{fa19}"), may_sell("a", "\u{795e}"), may_sell("a", " \u{fa19}")]
+  expect lists([work("a", "NC")], answers)[0] == ["A (\u{fa19}; \u{795e})"]
 }
 
 test "a source is named once, in its first place, if only some of its texts owe thanks" {

@@ -78,12 +78,17 @@ test "a source is the same however it's encoded, and whatever marks are in it" (
   expect corpus_of([Entry { ..work("a", "BY"), source: pasted }]).works["a"].source == source
 }
 
+fn is_kept_as_written(c: Char) -> Bool {
+  0xf900 <= Int(c) <= 0xfaff or 0x2f800 <= Int(c) <= 0x2fa1f
+}
+
 // A joiner or a variation selector is invisible too, but it changes the letters beside it.
 test "no other character is dropped from a source" {
   marks = layout_marks()
   for c in chars_with("Assigned") {
     if c.is_space() or marks.has(c) { continue }
-    expect standard_spelling("{c}") == unicode.nfc("{c}")
+    expect standard_spelling("{c}")
+      == if is_kept_as_written(c) { "{c}" } else { unicode.nfc("{c}") }
   }
 }
 
