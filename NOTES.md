@@ -35,6 +35,8 @@ None.
 - Two sources are the same if they differ only in spacing, in how an accent is encoded, or in direction
   marks, soft hyphens and zero-width spaces. Those marks are left out of the credit. Joiners and
   variation selectors are part of the spelling, and so is case: "Li Wen" and "LI WEN" are two sources.
+  Characters from U+F900 to U+FAFF and from U+2F800 to U+2FA1F, such as the older form of 神, are
+  printed and compared as they're written.
 - A name or an acknowledgment is blank if it has only spaces and invisible characters.
 - The spaces in blank terms, or around `unknown`, may be any of Unicode's, including zero-width ones.
 - A license's name has only ASCII letters, digits and `. + - _`. Terms can't nest 100 parentheses deep.

@@ -247,7 +247,26 @@ fn read_terms(entry: Entry) -> Terms? fails Invalid {
 // one source, or one acknowledgment.
 pub fn standard_spelling(source: Str) -> Text {
   unmarked = unicode.split_where(source, is_layout_mark).join("")
-  unicode.nfc(unicode.words(unmarked).join(" "))
+  with_composed_accents(unicode.words(unmarked).join(" "))
+}
+
+// This is NFC, except that NFC would replace a compatibility ideograph with another form of that
+// character, which can make it someone else's name. No accent composes with one, or across it.
+fn with_composed_accents(text: Str) -> Text {
+  var composed = "", rest = text
+  while not rest.is_empty() {
+    (ordinary, after) = unicode.split_prefix_where(rest, c => not is_compatibility_ideograph(c))
+    (ideographs, later) = unicode.split_prefix_where(after, is_compatibility_ideograph)
+    composed.add(unicode.nfc(ordinary))
+    composed.add(ideographs)
+    rest = later
+  }
+
+  composed
+}
+
+fn is_compatibility_ideograph(c: Char) -> Bool {
+  c is '\u{f900}'..='\u{faff}' | '\u{2f800}'..='\u{2fa1f}'
 }
 
 // These can't be seen, and come along when a name is pasted. Joiners and variation selectors aren't
