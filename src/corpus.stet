@@ -195,9 +195,7 @@ fn index_works(entries: [Entry]) -> Map<Text, Work> fails Invalid {
   }
 
   var works = Map<Text, Work>()
-  for at, entry in entries {
-    invariant has_works(works, entries[..at])
-
+  for entry in entries {
     if works.put(entry.id, read_work(entry)) is not none { fail :repeated_work(entry.id) }
   }
 

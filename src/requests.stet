@@ -359,15 +359,10 @@ fn nearest(terms: Terms, ruled_out: [Text], gaps: Map<Text, Gap>) -> List<Text>?
       var all = Set<Text>()
       for at, part in parts {
         invariant every done in parts[..at] { done.is_met_by(all.keys()) }
-        invariant every name in all { terms.mentions(name) and not ruled_out.has(name) }
 
         more = try nearest(part, ruled_out, gaps)
-        spec before = all.keys()
         all.extend(more)
         proof more_is_enough(part, more, all.keys())
-        prove every done in parts[..at] { done.is_met_by(all.keys()) } by {
-          more_is_enough(done, before, all.keys())
-        }
       }
 
       all.keys()

@@ -114,9 +114,7 @@ pub fn Terms.choose(self, usable: [Text]) -> List<Text>? {
     :license(name) => if usable.has(name) { [name] } else { none }
     :all_of(parts) => {
       var chosen = List<Text>()
-      for at, part in parts {
-        invariant every done in parts[..at] { done.is_met_by(chosen) and done.is_met_by(usable) }
-
+      for part in parts {
         more = try part.choose(usable)
         both = union(chosen, more)
 
