@@ -63,8 +63,9 @@ pub fn Version.quoted_in(self, corpus: Corpus, excerpt: Excerpt) -> Version {
 pub fn parts(corpus: Corpus, outer: Version) -> List<Version> {
   claim every inner: Version { result.has(inner) == holds(corpus, outer, inner) }
 
-  originals(corpus, outer)
-    + excerpts(corpus, outer).map(excerpt => outer.quoted_in(corpus, excerpt))
+  work = corpus.works.get(outer.work) else return []
+  quoted = work.excerpts.map(excerpt => outer.quoted_in(corpus, excerpt))
+  if work.translation_of is none { quoted } else { originals(corpus, outer) + quoted }
 }
 
 // Returns a text and all that it holds, at any depth, nearest first. It leaves out the skipped
