@@ -74,7 +74,8 @@ a built-in meaning. Fields in brackets are optional.
   grant with the same ref and work has one. test/answers/ has catalogs with answers, and their reports.
 - **An answer's words have to be the catalog's,** or the catalog is invalid. Each permission has to be
   in a license's `permits`, a listed edition's `uses`, `to_translate` or `to_cut`, and each waiver in a
-  license's `obligations`. A permission that's used only by an edition that a caller passes doesn't count.
+  license's `obligations`. A permission that's used only by an edition that a caller passes doesn't
+  count.
 
 ## What's proved
 

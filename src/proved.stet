@@ -228,6 +228,11 @@ proof fn cleared_is_allowed(given: Catalog, rules: Clearance, kept: Retained) {
   )
 
   claim catalog_allows(given, rules.edition, kept)
+
+  // This step keeps the search short.
+  prove every name in kept.licenses {
+    row_allows(given, rules.edition, rules.corpus.licenses[name], kept)
+  }
 }
 
 // The curators list one of these texts as a translation.
