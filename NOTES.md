@@ -5,24 +5,21 @@ None.
 
 ## Rules that must always hold
 1. A text with unknown terms is never admitted, as a document, as a passage, or as the original of a
-   translation.
-2. Every retained passage permits the edition's uses, however deep inside other excerpts it is, and
-   asks for nothing that the edition won't do. Grants count as part of its terms.
-3. Nothing is translated or cut unless its terms or a grant allow that. All that's inside a translation
-   counts as translated.
+   translation, whatever has been granted.
+2. Every retained text, however deep inside other excerpts it is, has terms that permit the edition's
+   uses and ask for nothing that the edition won't do. They also permit translating it and cutting it,
+   where that's done, and all that's inside a translation counts as translated. A grant counts as part
+   of the terms, but only for the work, license and editions that it names.
+3. Nothing is excluded or removed if its terms offer a way to keep it.
 4. An attribution list names every required source exactly once, and none that was removed.
-5. Nothing is excluded or removed if its terms offer a way to keep it.
+5. A document or an edition carries the acknowledgments of just the grants that it relies on, and a text
+   that cites a letter carries one if that letter has one for its work. Acknowledgments affect only the
+   attribution lists.
 6. If all of a document's requests are granted, it gets its best outcome, and none of them is needless.
    With nothing refused or untraceable, that's being admitted whole.
-7. A grant helps only the work, license and editions that it names, and never admits a text with
-   unknown terms.
-8. Nothing that was refused is requested again, and nothing is requested about an untraceable work.
-9. A refusal or an untraceable owner changes no verdict.
-10. A document or an edition that relies on a grant carries its acknowledgment, and a grant that it
-    doesn't rely on adds nothing.
-11. An acknowledgment changes no verdict, no choice of license and no request.
-12. A text that cites a letter carries an acknowledgment if that letter has one for its work.
-13. No accepted answer names a permission or an obligation that the rest of the catalog never mentions.
+7. Nothing that was refused is requested again, and nothing is requested about an untraceable work.
+   Refusals and untraceable owners affect only the requests.
+8. No accepted answer names a permission or an obligation that the rest of the catalog never mentions.
 
 ## Other rules
 - One license that isn't in the table makes all of a text's terms unknown, as in "CC-BY OR Mystery".
