@@ -1,0 +1,2 @@
+admit: the answer "L-1" has a blank acknowledgment
+exit 1

@@ -1,0 +1,2 @@
+admit: must be JSON, but ends too soon
+exit 1
