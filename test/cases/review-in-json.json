@@ -1,0 +1,19 @@
+{
+  "licenses": [
+    {"name": "CC-BY", "permits": ["analyze", "share", "sell", "adapt"], "needs_attribution": true},
+    {"name": "CC-BY-NC", "permits": ["analyze", "share", "adapt"], "needs_attribution": true}
+  ],
+  "to_translate": ["adapt"],
+  "to_cut": ["adapt"],
+  "editions": [
+    {"name": "open", "uses": ["analyze", "share", "sell"]}
+  ],
+  "documents": [
+    {"id": "essay", "source": "Tom Okafor", "terms": "CC-BY",
+     "excerpts": [{"passage": "epigraph", "from": "poem"}]},
+    {"id": "pamphlet", "source": "Anonymous"}
+  ],
+  "other_works": [
+    {"id": "poem", "source": "Li Wen", "terms": "CC-BY-NC"}
+  ]
+}

@@ -1,0 +1,2 @@
+admit: a work can't be a translation of itself: tale-en, tale-fr
+exit 1

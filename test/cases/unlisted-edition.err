@@ -1,0 +1,2 @@
+admit: the catalog has no edition called "gold"
+exit 2
