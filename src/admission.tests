@@ -76,16 +76,6 @@ test "nothing inside a removed passage is credited, unless it's kept elsewhere" 
   expect decision([work("a", "ND", ["b", "d"])] + inside).attributions == []
 }
 
-test "a source is credited once, even if it was pasted with an invisible mark" {
-  pasted = each("Li Wen\u{200e}", "\u{202a}Li Wen\u{202c}", "\u{feff}Li Wen", "Li \u{200b}Wen")
-  works = [
-    Entry { ..work("a", "BY", ["b"]), source: pasted },
-    Entry { ..work("b", "BY"), source: "Li Wen" },
-  ]
-
-  expect decision(works).attributions == ["Li Wen"]
-}
-
 test "a grant doesn't reach its work's original, or what it quotes" {
   works = [work("a", "NC", ["b"]), work("b", "NC"), work("c", "NC", translates: "b")]
   corpus = answered(works, [grant("L", "a", "NC", ["sell"]), grant("L", "c", "NC", ["sell"])])

@@ -1,6 +1,7 @@
 // Checks the owners' answers against the rest of the catalog, and against each other.
 import ./catalog { Answer, Catalog, Edition, License, Outcome }
 import ./corpus { Work }
+import ./spelling
 
 pub data Fault { ref: Text, flaw: Flaw }
 
@@ -120,7 +121,7 @@ fn own_flaw(
 
   words = try answer.acknowledgment
   if answer.outcome is :refused { return :acknowledged_refusal }
-  if catalog.is_visible(words) { none } else { :blank_acknowledgment }
+  if spelling.is_visible(words) { none } else { :blank_acknowledgment }
 }
 
 // One thing that an answer grants or refuses, in one edition.

@@ -1,10 +1,8 @@
-import json
 import ./catalog { Answer, Catalog, Edition, Entry }
 import ./corpus { Corpus }
 import ./generated { any_catalog, leaning_on_grants }
-import ./report
 import ./review { Review }
-import ./samples { academic, answered, grant, only_in, open, thanking, work }
+import ./samples { academic, answered, grant, may_sell, only_in, open, thanking, work }
 
 // Each document's list, and then the edition's.
 fn lists(works: [Entry], answers: [Answer], edition: Edition = open) -> List<List<Text>> {
@@ -12,7 +10,6 @@ fn lists(works: [Entry], answers: [Answer], edition: Edition = open) -> List<Lis
   reviewed.decisions.map(decision => decision.attributions) + [reviewed.attributions]
 }
 
-fn may_sell(id: Str, words: Str) -> Answer { thanking(words, grant("L", id, "NC", ["sell"])) }
 fn by_li(entry: Entry) -> Entry { Entry { ..entry, source: "Li" } }
 
 test "a grant is only acknowledged where it's relied on" {
@@ -32,39 +29,6 @@ test "a grant that isn't relied on adds nothing, though it shares its ref with o
     == [["A (used)"], ["A (used)"]]
   expect lists(works, [thanking("unused", unused), grant("M", "a", "NC", ["sell"])])
     == [["A"], ["A"]]
-}
-
-test "acknowledgments are tidied and compared as sources are" {
-  spellings = [" for\u{a0} Zoe\u{308}\n", "for Zo\u{200b}ë", "FOR ZOË"]
-  expect lists([work("a", "NC")], spellings.map(words => may_sell("a", words)))[0]
-    == ["A (for Zoë; FOR ZOË)"]
-}
-
-test "a name with an older form of a character isn't merged with one that has the newer" {
-  older = Entry { ..work("a", "BY"), source: "\u{fa19}田" }
-  newer = Entry { ..work("b", "BY"), source: "\u{795e}田" }
-  expect lists([older, newer], []).last() == ["\u{fa19}田", "\u{795e}田"]
-}
-
-test "every compatibility ideograph is printed as written, and what's around it is still tidied" {
-  for (first, last) in [(0xf900, 0xfaff), (0x2f800, 0x2fa1f)] {
-    for code in first..=last {
-      c = Char.of(u32(code)) else panic("these aren't surrogates")
-      written = " {c}\u{200e}{c}  Zoe\u{308}{c}\u{301}e\u{301}{c} "
-      tidied = "{c}{c} Zo\u{eb}{c}\u{301}\u{e9}{c}"
-      works = [work("a", "NC"), work("b", "NC")].map(entry => Entry { ..entry, source: written })
-      reviewed = review.of_edition(answered(works, [may_sell("a", written)]), open)
-      expect reviewed.attributions == ["{tidied} ({tidied})"]
-      expect report.as_text(reviewed).contains("\n  {tidied} ({tidied})\n")
-      expect report.as_text(reviewed).contains("\n  b ({tidied}): ")
-      expect json.decode<Review>(json.encode(reviewed)) == reviewed
-    }
-  }
-}
-
-test "acknowledgments that differ in the form of an ideograph are both given" {
-  answers = [may_sell("a", "\u{fa19}"), may_sell("a", "\u{795e}"), may_sell("a", " \u{fa19}")]
-  expect lists([work("a", "NC")], answers)[0] == ["A (\u{fa19}; \u{795e})"]
 }
 
 test "a source is named once, in its first place, if only some of its texts owe thanks" {

@@ -1,12 +1,8 @@
 // What the curators supply. It's plain data, which a caller can build or read from JSON.
 import json { Json }
-import unicode
+import ./spelling
 
-pub type Name = Text where is_visible(it), "can't be blank"
-
-pub fn is_visible(name: Str) -> Bool {
-  name.chars.any(c => not c.is_space() and not unicode.is_default_ignorable(c))
-}
+pub type Name = Text where spelling.is_visible(it), "can't be blank"
 
 // With no uses to permit, even "all rights reserved" would pass.
 pub type Uses = List<Text> where it.size > 0, "can't be empty"

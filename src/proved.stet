@@ -5,8 +5,9 @@ import ./attribution { is_list_for, owes_thanks }
 import ./catalog { Answer, Catalog, Edition, Entry, License }
 import ./clearance { Clearance, has_known_terms }
 import ./contents { Version, translates }
-import ./corpus { Corpus, standard_spelling }
+import ./corpus { Corpus }
 import ./requests { Request, may_request }
+import ./spelling { standard_spelling }
 import ./survey { Retained, cites_its_grants, is_lawful, keeps }
 import ./terms
 

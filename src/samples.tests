@@ -70,4 +70,7 @@ pub fn only_in(editions: [Text], answer: Answer) -> Answer { Answer { ..answer, 
 
 pub fn thanking(words: Str, answer: Answer) -> Answer { Answer { ..answer, acknowledgment: words } }
 
+// A grant that lets the open edition have an NC work, in return for this acknowledgment.
+pub fn may_sell(id: Str, words: Str) -> Answer { thanking(words, grant("L", id, "NC", ["sell"])) }
+
 pub fn untraceable(entry: Entry) -> Entry { Entry { ..entry, untraceable: true } }
