@@ -13,6 +13,7 @@ import ./src/requests
 import ./src/review
 import ./src/survey
 import ./src/terms
+import ./src/work
 
 // What the curators supply.
 pub type Catalog = catalog.Catalog
@@ -30,7 +31,7 @@ pub type Corpus = corpus.Corpus
 pub type Invalid = corpus.Invalid
 pub type Fault = answers.Fault
 pub type Flaw = answers.Flaw
-pub type Work = corpus.Work
+pub type Work = work.Work
 pub type Acknowledgment = corpus.Acknowledgment
 pub type Terms = terms.Terms
 

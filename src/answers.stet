@@ -1,7 +1,7 @@
 // Checks the owners' answers against the rest of the catalog, and against each other.
 import ./catalog { Answer, Catalog, Edition, License, Outcome }
-import ./corpus { Work }
 import ./spelling
+import ./work { Work }
 
 pub data Fault { ref: Text, flaw: Flaw }
 

@@ -1,9 +1,10 @@
 // A catalog that has been checked and indexed.
 import graph
 import ./answers { Fault }
-import ./catalog { Answer, Catalog, Edition, Entry, Excerpt, License }
+import ./catalog { Answer, Catalog, Edition, Entry, License }
 import ./spelling { standard_spelling }
 import ./terms { Terms }
+import ./work { Work, has_distinct_passages }
 
 pub type Corpus {
   pub readonly licenses: Map<Text, License>,
@@ -20,25 +21,8 @@ pub type Corpus {
   // A removal names a passage, so two with one name could take a credited text out along with it.
   claim every _, work in @works { has_distinct_passages(work) }
 
-// A work may refer to one that isn't listed, whose terms are then unknown.
-pub data Work {
-  source: Text,
-  terms: Terms?,
-  translation_of: Text?,
-  excerpts: List<Excerpt>,
-  is_untraceable: Bool,
-}
-
 // The words that a grant asks for, in their standard spelling, and where it is among the answers.
 pub data Acknowledgment { grant: Answer, words: Text, position: Int }
-
-pub spec fn has_distinct_passages(work: Work) -> Bool {
-  opaque
-
-  every at, excerpt in work.excerpts {
-    every earlier in 0..at { work.excerpts[earlier].passage != excerpt.passage }
-  }
-}
 
 pub type Invalid =
   | bad_license_name(Text)
@@ -119,18 +103,6 @@ pub spec fn has_works(works: Map<Text, Work>, entries: [Entry]) -> Bool {
   })
     and every id, _ in works {
       any entry in entries { entry.id == id }
-    }
-}
-
-pub spec fn Work.is_read_from(self, entry: Entry) -> Bool {
-  @translation_of == entry.translation_of
-    and @excerpts == entry.excerpts
-    and @is_untraceable == entry.untraceable
-    and (standard_spelling(entry.source) returns _ and @source == standard_spelling(entry.source))
-    and if entry.terms is some(text) and not terms.are_unstated(text) {
-      terms.parse(text) returns stated and @terms == stated
-    } else {
-      @terms is none
     }
 }
 
