@@ -1,14 +1,15 @@
 // Decides whether a document may enter an edition.
 import ./attribution { has_no_repeats, is_list_for }
 import ./catalog { Edition }
-import ./clearance { Changes, Clearance }
+import ./clearance { Clearance }
 import ./contents { Version, holds, is_rooted }
 import ./corpus { Corpus }
+import ./portion { Portion, keeps, keeps_whole }
 import ./prospects
 import ./requests { Request, aim_at_the_best, may_request }
 import ./survey {
-  Reason, Retained, Survey, cites_its_grants, has_first_choice, is_lawful, is_to_blame, keeps,
-  licenses_for,
+  Reason, Retained, Survey, cites_its_grants, has_first_choice, is_cleared, is_lawful, is_to_blame,
+  licenses_for, portions,
 }
 
 part proofs/admission
@@ -73,7 +74,7 @@ pub fn decide(corpus: Corpus, edition: Edition, document: Str) -> Decision {
   claim if result.verdict is :exclude(_) {
     result.retained.is_empty()
   } else {
-    keeps(result.retained, root)
+    keeps(portions(result.retained), root)
   }
 
   claim is_lawful(rules, result.retained)
@@ -83,15 +84,15 @@ pub fn decide(corpus: Corpus, edition: Edition, document: Str) -> Decision {
   // Every passage of a retained text is either retained too or named for removal, and never both.
   claim every kept in result.retained {
     every excerpt in contents.excerpts(corpus, kept.text) {
-      keeps(result.retained, kept.text.quoted_in(corpus, excerpt))
+      keeps(portions(result.retained), kept.text.quoted_in(corpus, excerpt))
         or names(result.verdict.removals(), kept.text, excerpt.passage)
     }
   }
 
   claim every removal in result.verdict.removals() {
     is_passage(corpus, removal)
-      and keeps(result.retained, removal.within)
-      and not keeps(result.retained, removal.quoted)
+      and keeps(portions(result.retained), removal.within)
+      and not keeps(portions(result.retained), removal.quoted)
   }
 
   claim if result.verdict is :admit_without(removals) { removals.size > 0 }
@@ -110,8 +111,8 @@ pub fn decide(corpus: Corpus, edition: Edition, document: Str) -> Decision {
   // There's no lawful way to keep what's excluded or removed.
   claim every plan: List<Retained> {
     if is_lawful(rules, plan) {
-      (result.verdict is not :exclude(_) or not keeps(plan, root))
-        and every removal in result.verdict.removals() { not keeps(plan, removal.quoted) }
+      (result.verdict is not :exclude(_) or not keeps(portions(plan), root))
+        and every removal in result.verdict.removals() { not keeps(portions(plan), removal.quoted) }
     }
   }
 
@@ -157,7 +158,7 @@ pub fn decide(corpus: Corpus, edition: Edition, document: Str) -> Decision {
 
 fn retained_texts(found: Survey) -> List<Retained> {
   proved require not found.barred.has(found.root)
-  claim keeps(result, found.root)
+  claim keeps(portions(result), found.root)
   claim is_lawful(found.rules, result)
   claim every kept in result { has_first_choice(found.rules, kept) }
   claim every kept in result { cites_its_grants(found.rules, kept) }
@@ -167,45 +168,40 @@ fn retained_texts(found: Survey) -> List<Retained> {
   claim every kept in result {
     every inner: Version {
       if holds(found.rules.corpus, kept.text, inner) {
-        keeps(result, inner) or found.barred.has(inner)
+        keeps(portions(result), inner) or found.barred.has(inner)
       }
     }
   }
 
   texts = contents.everything_in(found.rules.corpus, found.root, skipped: found.barred)
   proof contents.has_all_rooted(found.rules.corpus, found.root, found.texts, texts)
-  retained = texts.map(text => retain(found, text))
+  retained =
+    texts.map(text => retain(found.rules, Portion { text, is_cut: found.tainted.has(text) }))
   prove every text in texts {
-    found.tainted.has(text) or survey.keeps_whole(retained, text)
+    found.tainted.has(text) or keeps_whole(portions(retained), text)
   }
 
   prove retained.map(kept => kept.text) == texts
-  prove every text in texts { keeps(retained, text) }
+  prove every text in texts { keeps(portions(retained), text) }
   retained
 }
 
-fn retain(found: Survey, text: Version) -> Retained {
-  proved require found.texts.has(text) and not found.barred.has(text)
-  claim result.text == text and result.is_cut == found.tainted.has(text)
-  claim has_first_choice(found.rules, result) and cites_its_grants(found.rules, result)
-  claim found.rules.clears(
-    text.work,
-    Changes { is_translated: text.is_translated, is_cut: result.is_cut },
-    result.licenses,
-  )
+fn retain(rules: Clearance, take portion: Portion) -> Retained {
+  proved require not survey.cannot_be_cleared(rules, portion)
+  claim result.portion() == old portion and is_cleared(rules, result)
+  claim has_first_choice(rules, result) and cites_its_grants(rules, result)
 
-  is_cut = found.tainted.has(text)
-  chosen = licenses_for(found.rules, text, is_cut)
+  chosen = licenses_for(rules, portion)
   prove chosen is not none  // The rules hold without the help of the panic below.
   licenses = chosen else panic("a text with no licenses is barred")
-  changes = Changes { is_translated: text.is_translated, is_cut }
-  Retained { text, is_cut, licenses, grants: found.rules.grants_for(text.work, changes, licenses) }
+  grants = rules.grants_for(portion.text.work, portion.changes(), licenses)
+  Retained { text: portion.text, is_cut: portion.is_cut, licenses, grants }
 }
 
 fn removed_passages(found: Survey, retained: [Retained]) -> List<Removal> {
   claim every kept in retained { names_barred_passages(found, kept.text, result) }
   claim every removal in result {
-    keeps(retained, removal.within)
+    keeps(portions(retained), removal.within)
       and found.barred.has(removal.quoted)
       and is_passage(found.rules.corpus, removal)
       and is_to_blame(found.rules, removal.reason)

@@ -1,5 +1,5 @@
 // Attribution lists.
-import ./clearance { Changes, Clearance }
+import ./clearance { Clearance }
 import ./survey { Retained }
 
 part proofs/attribution
@@ -17,7 +17,7 @@ pub spec fn owes_credit(rules: Clearance, kept: Retained, source: Str) -> Bool {
 
 // The text is from this source, and relies on a grant that has this acknowledgment.
 pub spec fn owes_thanks(rules: Clearance, kept: Retained, source: Str, words: Str) -> Bool {
-  changes = Changes { is_translated: kept.text.is_translated, is_cut: kept.is_cut }
+  changes = kept.portion().changes()
   rules.corpus.works.get(kept.text.work) is some(work)
     and work.source == source
     and any asked in rules.corpus.acknowledgments_for(kept.text.work) {
@@ -154,7 +154,7 @@ fn thanks_for(rules: Clearance, kept: Retained) -> List<Thanks> {
   }
 
   id = kept.text.work
-  changes = Changes { is_translated: kept.text.is_translated, is_cut: kept.is_cut }
+  changes = kept.portion().changes()
   rules.corpus.acknowledgments_for(id).filter_map(asked => {
     if not rules.is_needed(asked.grant, changes, kept.licenses) { return none }
     Thanks { source: rules.corpus.works[id].source, words: asked.words, position: asked.position }

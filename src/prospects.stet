@@ -1,43 +1,18 @@
 // A document's best outcome: the one it would get if all that may still be requested were granted.
-import ./clearance { Changes, Clearance, has_known_terms }
+import ./clearance { Clearance, has_known_terms }
 import ./contents {
   Link, Version, all_lead_to, are_distinct, holds, is_rooted, stays_clear, translates,
 }
 import ./corpus { Corpus }
-import ./survey { Survey }
+import ./portion { Portion, is_outcome, keeps, keeps_whole }
+import ./survey { Survey, cannot_be_cleared }
 import ./terms { more_is_enough }
 
 part proofs/prospects
 
-// A text that an outcome keeps, and whether anything is removed from it, at any depth.
-pub data Goal { text: Version, is_cut: Bool }
-
-pub fn Goal.changes(self) -> Changes {
-  Changes { is_translated: @text.is_translated, is_cut: @is_cut }
-}
-
-// Each text comes with any original that it translates, and unless it's cut, with the whole of all
-// its parts.
-pub spec fn is_outcome(corpus: Corpus, goals: [Goal]) -> Bool {
-  every goal in goals {
-    every inner: Version {
-      (not translates(corpus, goal.text, inner) or includes(goals, inner))
-        and (goal.is_cut or not holds(corpus, goal.text, inner) or includes_whole(goals, inner))
-    }
-  }
-}
-
-pub spec fn includes(goals: [Goal], text: Version) -> Bool {
-  any goal in goals { goal.text == text }
-}
-
-pub spec fn includes_whole(goals: [Goal], text: Version) -> Bool {
-  any goal in goals { goal.text == text and not goal.is_cut }
-}
-
 // The text's terms can be met without anything that's ruled out, if what's unknown turns out to
 // suit.
-pub spec fn is_attainable(rules: Clearance, goal: Goal) -> Bool {
+pub spec fn is_attainable(rules: Clearance, goal: Portion) -> Bool {
   opaque
 
   if not has_setback(rules, goal.text.work) { return true }
@@ -50,7 +25,7 @@ pub spec fn is_attainable(rules: Clearance, goal: Goal) -> Bool {
 }
 
 // All that the license lacks may be requested. One that isn't in the table may turn out to suit.
-pub spec fn could_suit(rules: Clearance, goal: Goal, name: Str) -> Bool {
+pub spec fn could_suit(rules: Clearance, goal: Portion, name: Str) -> Bool {
   id = goal.text.work
   license = rules.corpus.licenses.get(name) else return true
   if rules.corpus.is_untraceable(id) { return rules.suits(id, license, goal.changes()) }
@@ -67,7 +42,7 @@ pub spec fn could_suit(rules: Clearance, goal: Goal, name: Str) -> Bool {
 }
 
 // An untraceable work's unknown terms are out of reach, since nobody may ask about them.
-pub spec fn is_within_reach(rules: Clearance, goals: [Goal]) -> Bool {
+pub spec fn is_within_reach(rules: Clearance, goals: [Portion]) -> Bool {
   is_outcome(rules.corpus, goals) and every goal in goals {
     is_attainable(rules, goal) and not is_lost(rules.corpus, goal.text.work)
   }
@@ -79,17 +54,17 @@ pub spec fn is_lost(corpus: Corpus, id: Str) -> Bool {
 
 // This outcome has only texts that the document leads to. No outcome within reach keeps a text that
 // this one excludes or removes, or keeps one whole that this one cuts.
-pub spec fn is_best(rules: Clearance, root: Version, goals: [Goal]) -> Bool {
+pub spec fn is_best(rules: Clearance, root: Version, goals: [Portion]) -> Bool {
   opaque
 
   is_outcome(rules.corpus, goals)
     and is_rooted(rules.corpus, root, goals.map(goal => goal.text))
-    and every other: List<Goal> {
+    and every other: List<Portion> {
       if is_within_reach(rules, other) {
-        (includes(goals, root) or not includes(other, root)) and every goal in goals {
-          not (goal.is_cut and includes_whole(other, goal.text)) and every inner: Version {
+        (keeps(goals, root) or not keeps(other, root)) and every goal in goals {
+          not (goal.is_cut and keeps_whole(other, goal.text)) and every inner: Version {
             if holds(rules.corpus, goal.text, inner) {
-              includes(goals, inner) or not includes(other, inner)
+              keeps(goals, inner) or not keeps(other, inner)
             }
           }
         }
@@ -104,33 +79,33 @@ pub spec fn has_no_setbacks(rules: Clearance) -> Bool {
 
 // Each goal is for a different one of the document's texts. A work that's cut as it was written is
 // cut in translation too.
-pub spec fn are_goals_in(found: Survey, goals: [Goal]) -> Bool {
+pub spec fn are_goals_in(found: Survey, goals: [Portion]) -> Bool {
   every at, goal in goals {
     found.texts.has(goal.text)
-      and not (goal.is_cut and includes_whole(goals, goal.text.in_translation()))
+      and not (goal.is_cut and keeps_whole(goals, goal.text.in_translation()))
       and every earlier in 0..at { goals[earlier].text != goal.text }
   }
 }
 
 // Returns the texts that the best outcome keeps, nearest first, or none of them if it's exclusion.
 // Unknown terms are taken to suit, except those of the works that are given up.
-pub fn best_outcome(found: Survey, given_up: Set<Text>) -> List<Goal> {
+pub fn best_outcome(found: Survey, given_up: Set<Text>) -> List<Portion> {
   proved require every id in given_up { is_lost(found.rules.corpus, id) }
   claim is_best(found.rules, found.root, result)
   claim are_goals_in(found, result)
   claim if has_no_setbacks(found.rules) {
-    every text in found.texts { includes_whole(result, text) }
+    every text in found.texts { keeps_whole(result, text) }
   }
 
   rules = found.rules
   hopeless = hopeless_among(rules, found.unfit, given_up, is_cut: false)
   if hopeless.is_empty() {
-    whole = found.texts.map(text => Goal { text, is_cut: false })
+    whole = found.texts.map(text => Portion { text, is_cut: false })
     proof whole_is_best(found, whole)
     return whole
   }
 
-  proof hopeless_means_setback(rules, Goal { text: hopeless[0], is_cut: false }, given_up)
+  proof hopeless_means_setback(rules, Portion { text: hopeless[0], is_cut: false }, given_up)
 
   // These follow the same rules as a survey's.
   links = contents.links_from(rules.corpus, found.texts)
@@ -145,7 +120,7 @@ pub fn best_outcome(found: Survey, given_up: Set<Text>) -> List<Goal> {
   what_remains(found, tainted, barred)
 }
 
-fn what_remains(found: Survey, tainted: Set<Version>, barred: Set<Version>) -> List<Goal> {
+fn what_remains(found: Survey, tainted: Set<Version>, barred: Set<Version>) -> List<Portion> {
   proved require spreads_outward(found, tainted, barred)
   proved require is_unavoidable(found.rules, tainted, barred)
   proved require carries_into_translation(found, tainted)
@@ -156,8 +131,8 @@ fn what_remains(found: Survey, tainted: Set<Version>, barred: Set<Version>) -> L
 
   texts = contents.everything_in(found.rules.corpus, found.root, skipped: barred)
   proof contents.has_all_rooted(found.rules.corpus, found.root, found.texts, texts)
-  goals = texts.map(text => Goal { text, is_cut: tainted.has(text) })
-  prove every text in texts { includes(goals, text) }
+  goals = texts.map(text => Portion { text, is_cut: tainted.has(text) })
+  prove every text in texts { keeps(goals, text) }
   proof remainder_is_best(found, tainted, barred, goals)
   goals
 }
@@ -169,13 +144,13 @@ fn hopeless_among(
   is_cut: Bool,
 ) -> List<Version> {
   claim every text: Version {
-    result.has(text) == (texts.has(text) and is_hopeless(rules, Goal { text, is_cut }, given_up))
+    result.has(text) == (texts.has(text) and is_hopeless(rules, Portion { text, is_cut }, given_up))
   }
 
-  texts.filter(text => given_up.has(text.work) or not can_attain(rules, Goal { text, is_cut }))
+  texts.filter(text => given_up.has(text.work) or not can_attain(rules, Portion { text, is_cut }))
 }
 
-fn can_attain(rules: Clearance, goal: Goal) -> Bool {
+fn can_attain(rules: Clearance, goal: Portion) -> Bool {
   claim result == is_attainable(rules, goal)
 
   if not has_setback(rules, goal.text.work) { return true }
@@ -205,7 +180,7 @@ pub fn has_setback(rules: Clearance, id: Str) -> Bool {
     or rules.corpus.answers_about(id).any(answer => rules.heeds(answer, answer.license, :refused))
 }
 
-fn may_come_to_suit(rules: Clearance, goal: Goal, name: Str) -> Bool {
+fn may_come_to_suit(rules: Clearance, goal: Portion, name: Str) -> Bool {
   claim result == could_suit(rules, goal, name)
 
   license = rules.corpus.licenses.get(name) else return true

@@ -6,9 +6,10 @@ import ./catalog { Answer, Catalog, Edition, Entry, License }
 import ./clearance { Clearance, has_known_terms }
 import ./contents { Version, translates }
 import ./corpus { Corpus }
+import ./portion { keeps }
 import ./requests { Request, may_request }
 import ./spelling { standard_spelling }
-import ./survey { Retained, cites_its_grants, is_lawful, keeps }
+import ./survey { Retained, cites_its_grants, is_cleared, is_lawful, portions }
 import ./terms
 
 // A reader who starts at the document can get to each of these texts from the one before it,
@@ -83,15 +84,15 @@ proof fn what_is_left_is_retained(
   route: [Version],
 ) {
   require is_left_in(rules.corpus, document, removals, route)
-  require is_lawful(rules, retained), keeps(retained, Version { work: document })
+  require is_lawful(rules, retained), keeps(portions(retained), Version { work: document })
   require every kept in retained {
     every excerpt in contents.excerpts(rules.corpus, kept.text) {
-      keeps(retained, kept.text.quoted_in(rules.corpus, excerpt))
+      keeps(portions(retained), kept.text.quoted_in(rules.corpus, excerpt))
         or names(removals, kept.text, excerpt.passage)
     }
   }
 
-  claim every text in route { keeps(retained, text) }
+  claim every text in route { keeps(portions(retained), text) }
   decreases route.size
 
   if route.size > 0 {
@@ -221,13 +222,7 @@ proof fn listed_route_is_left_in(
 }
 
 proof fn cleared_is_allowed(given: Catalog, rules: Clearance, kept: Retained) {
-  require rules.corpus.is_read_from(given)
-  require rules.clears(
-    kept.text.work,
-    clearance.Changes { is_translated: kept.text.is_translated, is_cut: kept.is_cut },
-    kept.licenses,
-  )
-
+  require rules.corpus.is_read_from(given), is_cleared(rules, kept)
   claim catalog_allows(given, rules.edition, kept)
 
   // This step keeps the search short.

@@ -2,7 +2,8 @@
 import ./clearance { Clearance, Gap, has_known_terms }
 import ./contents { Version }
 import ./corpus { Corpus }
-import ./prospects { Goal, are_goals_in, has_no_setbacks, includes_whole, is_best, is_lost }
+import ./portion { Portion, keeps, keeps_whole }
+import ./prospects { are_goals_in, has_no_setbacks, is_best, is_lost }
 import ./survey { Survey, cannot_be_cleared }
 import ./terms { Terms, more_is_enough }
 
@@ -30,7 +31,7 @@ pub spec fn waives(granted: [Ask], license: Str, obligation: Str) -> Bool {
 
 // Whether the text could be published as the goal says if its owner granted these. Whatever they
 // ask to find out is taken to allow everything.
-pub spec fn would_clear(rules: Clearance, goal: Goal, granted: [Ask]) -> Bool {
+pub spec fn would_clear(rules: Clearance, goal: Portion, granted: [Ask]) -> Bool {
   opaque
 
   work = rules.corpus.works.get(goal.text.work) else return granted.has(:listing)
@@ -47,7 +48,7 @@ pub spec fn would_clear(rules: Clearance, goal: Goal, granted: [Ask]) -> Bool {
     }
 }
 
-pub spec fn would_suit(rules: Clearance, goal: Goal, granted: [Ask], name: Str) -> Bool {
+pub spec fn would_suit(rules: Clearance, goal: Portion, granted: [Ask], name: Str) -> Bool {
   license = rules.corpus.licenses.get(name) else return true
   (every use: Text {
     if rules.needs(use, goal.changes()) {
@@ -67,7 +68,7 @@ pub spec fn covers(granted: [Ask], ask: Ask) -> Bool {
 }
 
 // Each ask is for something, and if any part of one is refused, the rest won't clear the text.
-pub spec fn needs_all(rules: Clearance, goal: Goal, wanted: [Ask]) -> Bool {
+pub spec fn needs_all(rules: Clearance, goal: Portion, wanted: [Ask]) -> Bool {
   opaque
 
   (every ask in wanted { not covers([], ask) }) and every granted: List<Ask> {
@@ -82,7 +83,7 @@ pub spec fn asks_about(requests: [Request], work: Str) -> [Ask] {
 }
 
 // Granting the requests would clear each of these texts, and refusing any part of one wouldn't.
-pub spec fn are_just_enough(rules: Clearance, goals: [Goal], requests: [Request]) -> Bool {
+pub spec fn are_just_enough(rules: Clearance, goals: [Portion], requests: [Request]) -> Bool {
   opaque
 
   (every goal in goals {
@@ -113,9 +114,9 @@ pub spec fn is_shared(need: Request, requests: [Request]) -> Bool {
 pub spec fn aim_at_the_best(rules: Clearance, root: Version, requests: [Request]) -> Bool {
   opaque
 
-  any best: List<Goal> {
+  any best: List<Portion> {
     is_best(rules, root, best)
-      and (includes_whole(best, root) or not has_no_setbacks(rules))
+      and (keeps_whole(best, root) or not has_no_setbacks(rules))
       and any needed: List<Request> {
         are_just_enough(rules, best, needed) and stand_for(rules.corpus, requests, needed)
       }
@@ -189,7 +190,7 @@ fn stranded_works(corpus: Corpus, needed: [Request], requests: [Request]) -> Lis
 }
 
 // Returns what it would take to meet these goals, whether or not there's an owner to ask.
-fn needed_for(found: Survey, take best: List<Goal>) -> List<Request> {
+fn needed_for(found: Survey, take best: List<Portion>) -> List<Request> {
   proved require are_goals_in(found, best)
   claim are_just_enough(found.rules, old best, result)
   claim every need in result { is_allowed(found.rules, need.work, need.ask) }
@@ -202,31 +203,28 @@ fn needed_for(found: Survey, take best: List<Goal>) -> List<Request> {
 }
 
 // Returns the goals that can't be met as things stand.
-fn still_lacking(found: Survey, take best: List<Goal>) -> List<Goal> {
+fn still_lacking(found: Survey, take best: List<Portion>) -> List<Portion> {
   proved require are_goals_in(found, best)
   claim have_distinct_texts(result)
   claim every goal in result { (old best).has(goal) }
-  claim every goal in old best {
-    result.has(goal) or not cannot_be_cleared(found.rules, goal.text, goal.is_cut)
-  }
+  claim every goal in old best { result.has(goal) or not cannot_be_cleared(found.rules, goal) }
 
   unfit = Set.of(found.unfit)
   var lacking = best
   lacking.retain(goal => {
-    unfit.has(goal.text)
-      or goal.is_cut and survey.licenses_for(found.rules, goal.text, true) is none
+    unfit.has(goal.text) or goal.is_cut and survey.licenses_for(found.rules, goal) is none
   })
 
   lacking
 }
 
 // Whatever clears a work in translation also clears it as it was written, so one request will do.
-fn one_for_each_work(take goals: List<Goal>) -> List<Goal> {
+fn one_for_each_work(take goals: List<Portion>) -> List<Portion> {
   proved require have_distinct_texts(goals)
   claim have_distinct_works(result)
   claim every goal in result { (old goals).has(goal) }
   claim every goal in old goals {
-    result.has(goal) or prospects.includes(result, goal.text.in_translation())
+    result.has(goal) or keeps(result, goal.text.in_translation())
   }
 
   translated = Set.of(goals.filter(goal => goal.text.is_translated).map(goal => goal.text.work))
@@ -235,7 +233,7 @@ fn one_for_each_work(take goals: List<Goal>) -> List<Goal> {
   wanting
 }
 
-fn for_goals(rules: Clearance, goals: [Goal]) -> List<Request> {
+fn for_goals(rules: Clearance, goals: [Portion]) -> List<Request> {
   proved require have_distinct_works(goals)
   claim are_for(rules, goals, result)
   claim every request in result { is_allowed(rules, request.work, request.ask) }
@@ -254,7 +252,7 @@ fn for_goals(rules: Clearance, goals: [Goal]) -> List<Request> {
   requests
 }
 
-fn asks(rules: Clearance, goal: Goal) -> List<Ask> {
+fn asks(rules: Clearance, goal: Portion) -> List<Ask> {
   claim would_clear(rules, goal, result)
   claim needs_all(rules, goal, result)
   claim every ask in result { is_allowed(rules, goal.text.work, ask) }
@@ -274,7 +272,7 @@ fn asks(rules: Clearance, goal: Goal) -> List<Ask> {
 }
 
 // A license that isn't in the table may turn out to suit, so no exception to it is asked for yet.
-fn expected_gaps(rules: Clearance, goal: Goal, terms: Terms) -> Map<Text, Gap> {
+fn expected_gaps(rules: Clearance, goal: Portion, terms: Terms) -> Map<Text, Gap> {
   claim every name: Text { result.has(name) == terms.mentions(name) }
   claim every name, gap in result { is_expected_gap(rules, goal, name, gap) }
 

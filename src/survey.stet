@@ -1,44 +1,32 @@
 // Works out which of the texts in one document have to be cut, and which can't be published at all.
 import graph
-import ./clearance { Changes, Clearance, known_terms }
+import ./clearance { Clearance, known_terms }
 import ./contents { Link, Version, all_lead_to, holds, stays_clear, stays_within, translates }
+import ./portion { Portion, is_outcome, keeps, keeps_whole }
 
-// A text that's published, the licenses that it's published under, and the refs of the grants that
-// it relies on. It counts as cut if anything is removed from it, at any depth.
+// A portion that's published, the licenses that it's published under, and the refs of the grants
+// that it relies on. The portion's fields are spelled out, since callers and the JSON see them.
 pub data Retained { text: Version, is_cut: Bool, licenses: List<Text>, grants: List<Text> = [] }
 
+internal fn Retained.portion(self) -> Portion { Portion { text: @text, is_cut: @is_cut } }
+
+pub spec fn portions(retained: [Retained]) -> [Portion] { retained.map(kept => kept.portion()) }
+
+pub spec fn is_cleared(rules: Clearance, kept: Retained) -> Bool {
+  rules.clears(kept.text.work, kept.portion().changes(), kept.licenses)
+}
+
 pub spec fn has_first_choice(rules: Clearance, kept: Retained) -> Bool {
-  changes = Changes { is_translated: kept.text.is_translated, is_cut: kept.is_cut }
-  rules.is_first_choice(kept.text.work, changes, kept.licenses)
+  rules.is_first_choice(kept.text.work, kept.portion().changes(), kept.licenses)
 }
 
 pub spec fn cites_its_grants(rules: Clearance, kept: Retained) -> Bool {
-  changes = Changes { is_translated: kept.text.is_translated, is_cut: kept.is_cut }
-  rules.relies_on(kept.grants, kept.text.work, changes, kept.licenses)
+  rules.relies_on(kept.grants, kept.text.work, kept.portion().changes(), kept.licenses)
 }
 
-// Whether an edition may publish these texts together. Each is cleared for what's done to it, comes
-// with any original that it translates, and unless it's cut, comes with the whole of all its parts.
+// Whether an edition may publish these texts together, each under its own licenses.
 pub spec fn is_lawful(rules: Clearance, plan: [Retained]) -> Bool {
-  every kept in plan {
-    rules.clears(
-      kept.text.work,
-      Changes { is_translated: kept.text.is_translated, is_cut: kept.is_cut },
-      kept.licenses,
-    )
-      and every inner: Version {
-        (not translates(rules.corpus, kept.text, inner) or keeps(plan, inner))
-          and (kept.is_cut or not holds(rules.corpus, kept.text, inner) or keeps_whole(plan, inner))
-      }
-  }
-}
-
-pub spec fn keeps(plan: [Retained], text: Version) -> Bool {
-  any kept in plan { kept.text == text }
-}
-
-pub spec fn keeps_whole(plan: [Retained], text: Version) -> Bool {
-  any kept in plan { kept.text == text and not kept.is_cut }
+  is_outcome(rules.corpus, portions(plan)) and every kept in plan { is_cleared(rules, kept) }
 }
 
 // A text is *unfit* if its own terms don't suit the edition even when it's left whole, *tainted* if
@@ -54,7 +42,8 @@ pub type Survey {
   claim @texts.has(@root) and contents.is_rooted(@rules.corpus, @root, @texts)
   claim contents.are_distinct(@texts)
   claim every text: Version {
-    @unfit.has(text) == (@texts.has(text) and cannot_be_cleared(@rules, text, false))
+    @unfit.has(text)
+      == (@texts.has(text) and cannot_be_cleared(@rules, Portion { text, is_cut: false }))
   }
   claim every outer in @texts {
     every inner: Version {
@@ -70,7 +59,7 @@ pub type Survey {
   }
   claim every text in @barred { @tainted.has(text) }
   claim every text in @texts {
-    @barred.has(text) or not cannot_be_cleared(@rules, text, @tainted.has(text))
+    @barred.has(text) or not cannot_be_cleared(@rules, Portion { text, is_cut: @tainted.has(text) })
   }
 
   // Nothing is tainted without cause.
@@ -83,8 +72,8 @@ pub type Survey {
   // No lawful plan keeps a barred text, or keeps a tainted one whole.
   claim every plan: List<Retained> {
     if is_lawful(@rules, plan) {
-      (every text in @barred { not keeps(plan, text) })
-        and every text in @tainted { not keeps_whole(plan, text) }
+      (every text in @barred { not keeps(portions(plan), text) })
+        and every text in @tainted { not keeps_whole(portions(plan), text) }
     }
   }
 
@@ -103,7 +92,7 @@ pub fn Reason.text(self) -> Version { Version { work: @work, is_translated: @is_
 // There's no lawful way for the edition to publish the text that's blamed.
 pub spec fn is_to_blame(rules: Clearance, reason: Reason) -> Bool {
   every plan: List<Retained> {
-    if is_lawful(rules, plan) { not keeps(plan, reason.text()) }
+    if is_lawful(rules, plan) { not keeps(portions(plan), reason.text()) }
   }
 }
 
@@ -123,8 +112,8 @@ pub fn Survey.new(rules: Clearance, document: Str) -> Survey {
   proof stays_within(tainted, barred.keys(), stuck, translations)
   prove every plan: List<Retained> {
     if is_lawful(rules, plan) {
-      (every text in barred { not keeps(plan, text) })
-        and every text in tainted { not keeps_whole(plan, text) }
+      (every text in barred { not keeps(portions(plan), text) })
+        and every text in tainted { not keeps_whole(portions(plan), text) }
     }
   } by {
     tainted_is_never_whole(rules, plan, tainted.keys(), unfit, links)
@@ -134,23 +123,26 @@ pub fn Survey.new(rules: Clearance, document: Str) -> Survey {
   Survey { rules, root, texts, unfit, tainted, barred }
 }
 
-pub fn licenses_for(rules: Clearance, text: Version, is_cut: Bool) -> List<Text>? {
-  rules.licenses_for(text.work, Changes { is_translated: text.is_translated, is_cut })
+pub fn licenses_for(rules: Clearance, portion: Portion) -> List<Text>? {
+  rules.licenses_for(portion.text.work, portion.changes())
 }
 
-pub spec fn cannot_be_cleared(rules: Clearance, text: Version, is_cut: Bool) -> Bool {
+pub spec fn cannot_be_cleared(rules: Clearance, portion: Portion) -> Bool {
   every licenses: List<Text> {
-    not rules.clears(text.work, Changes { is_translated: text.is_translated, is_cut }, licenses)
+    not rules.clears(portion.text.work, portion.changes(), licenses)
   }
 }
 
 fn without_licenses(rules: Clearance, texts: [Version], is_cut: Bool) -> List<Version> {
-  claim every text in result { texts.has(text) and cannot_be_cleared(rules, text, is_cut) }
-  claim every text in texts {
-    result.has(text) or not cannot_be_cleared(rules, text, is_cut)
+  claim every text in result {
+    texts.has(text) and cannot_be_cleared(rules, Portion { text, is_cut })
   }
 
-  texts.filter(text => licenses_for(rules, text, is_cut) is none)
+  claim every text in texts {
+    result.has(text) or not cannot_be_cleared(rules, Portion { text, is_cut })
+  }
+
+  texts.filter(text => licenses_for(rules, Portion { text, is_cut }) is none)
 }
 
 pub fn Survey.why_barred(self, text: Version) -> Reason {
@@ -180,12 +172,12 @@ proof fn tainted_is_never_whole(
   links: [Link],
 ) {
   require is_lawful(rules, plan), all_lead_to(tainted, unfit, links)
-  require every text in unfit { cannot_be_cleared(rules, text, false) }
+  require every text in unfit { cannot_be_cleared(rules, Portion { text, is_cut: false }) }
   require every link in links { holds(rules.corpus, link.outer, link.inner) }
-  claim every text in tainted { not keeps_whole(plan, text) }
+  claim every text in tainted { not keeps_whole(portions(plan), text) }
 
   whole = plan.filter(kept => not kept.is_cut).map(kept => kept.text)
-  prove every text: Version { whole.has(text) == keeps_whole(plan, text) }
+  prove every text: Version { whole.has(text) == keeps_whole(portions(plan), text) }
   stays_clear(whole, tainted, unfit, links)
 }
 
@@ -198,11 +190,12 @@ proof fn barred_is_never_kept(
 ) {
   require is_lawful(rules, plan), all_lead_to(barred, stuck, translations)
   require every text in stuck {
-    cannot_be_cleared(rules, text, true) and not keeps_whole(plan, text)
+    cannot_be_cleared(rules, Portion { text, is_cut: true })
+      and not keeps_whole(portions(plan), text)
   }
 
   require every link in translations { translates(rules.corpus, link.outer, link.inner) }
-  claim every text in barred { not keeps(plan, text) }
+  claim every text in barred { not keeps(portions(plan), text) }
 
   all = plan.map(kept => kept.text)
   stays_clear(all, barred, stuck, translations)

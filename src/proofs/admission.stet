@@ -7,7 +7,7 @@ spec fn accounts_for_parts(corpus: Corpus, retained: [Retained], removals: [Remo
   every kept in retained {
     every inner: Version {
       if holds(corpus, kept.text, inner) {
-        keeps(retained, inner) or loses_a_passage(corpus, removals, kept.text, 0)
+        keeps(portions(retained), inner) or loses_a_passage(corpus, removals, kept.text, 0)
       }
     }
   }
@@ -23,19 +23,19 @@ proof fn cut_means_removed(found: Survey, retained: [Retained], removals: [Remov
 
   require every kept in retained {
     every excerpt in contents.excerpts(corpus, kept.text) {
-      keeps(retained, kept.text.quoted_in(corpus, excerpt))
+      keeps(portions(retained), kept.text.quoted_in(corpus, excerpt))
         or names(removals, kept.text, excerpt.passage)
     }
   }
 
   require every removal in removals {
-    is_passage(corpus, removal) and not keeps(retained, removal.quoted)
+    is_passage(corpus, removal) and not keeps(portions(retained), removal.quoted)
   }
 
   claim every kept in retained { kept.is_cut == is_abridged(corpus, removals, kept.text) }
 
   prove every at, text in found.tainted.keys() {
-    if keeps(retained, text) { is_abridged(corpus, removals, text) }
+    if keeps(portions(retained), text) { is_abridged(corpus, removals, text) }
   } by {
     tainted_loses_a_passage(found, retained, removals, at)
   }
@@ -61,7 +61,7 @@ proof fn tainted_loses_a_passage(
   spec corpus = found.rules.corpus
   spec tainted = found.tainted.keys()
 
-  require 0 <= at < tainted.size, keeps(retained, tainted[at])
+  require 0 <= at < tainted.size, keeps(portions(retained), tainted[at])
   require accounts_for_parts(corpus, retained, removals)
   require every kept in retained { not found.barred.has(kept.text) }
 
@@ -70,7 +70,8 @@ proof fn tainted_loses_a_passage(
   decreases at
 
   prove every earlier in 0..at {
-    if holds(corpus, tainted[at], tainted[earlier]) and keeps(retained, tainted[earlier]) {
+    if holds(corpus, tainted[at], tainted[earlier])
+        and keeps(portions(retained), tainted[earlier]) {
       any depth in 0..=at { loses_a_passage(corpus, removals, tainted[at], depth) }
     }
   } by {
@@ -90,9 +91,9 @@ proof fn whole_loses_nothing(
   text: Version,
   depth: Size,
 ) {
-  require is_lawful(rules, retained), survey.keeps_whole(retained, text)
+  require is_lawful(rules, retained), keeps_whole(portions(retained), text)
   require every removal in removals {
-    is_passage(rules.corpus, removal) and not keeps(retained, removal.quoted)
+    is_passage(rules.corpus, removal) and not keeps(portions(retained), removal.quoted)
   }
 
   claim not loses_a_passage(rules.corpus, removals, text, depth)
@@ -110,17 +111,17 @@ proof fn whole_loses_nothing(
 }
 
 proof fn whole_means_fit(found: Survey, retained: [Retained]) {
-  require is_lawful(found.rules, retained), keeps(retained, found.root)
+  require is_lawful(found.rules, retained), keeps(portions(retained), found.root)
   require every kept in retained {
     every excerpt in contents.excerpts(found.rules.corpus, kept.text) {
-      keeps(retained, kept.text.quoted_in(found.rules.corpus, excerpt))
+      keeps(portions(retained), kept.text.quoted_in(found.rules.corpus, excerpt))
     }
   }
 
   claim found.unfit.is_empty()
 
   texts = retained.map(kept => kept.text)
-  prove every text: Version { texts.has(text) == keeps(retained, text) }
+  prove every text: Version { texts.has(text) == keeps(portions(retained), text) }
   contents.has_all_rooted(found.rules.corpus, found.root, texts, found.texts)
   prove every kept in retained { not found.unfit.has(kept.text) }
 }

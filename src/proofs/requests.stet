@@ -1,7 +1,7 @@
 // Why requests are enough, and why none is needless.
 part of requests
 
-spec fn is_expected_gap(rules: Clearance, goal: Goal, name: Str, gap: Gap) -> Bool {
+spec fn is_expected_gap(rules: Clearance, goal: Portion, name: Str, gap: Gap) -> Bool {
   gap.license == name
     and if rules.corpus.licenses.get(name) is some(license) {
       rules.is_gap(gap, goal.text.work, license, goal.changes())
@@ -17,7 +17,7 @@ spec fn is_closed(gap: Gap) -> Bool {
 // What `asks` has worked out by the time that it returns.
 spec fn is_worked_out(
   rules: Clearance,
-  goal: Goal,
+  goal: Portion,
   terms: Terms,
   gaps: Map<Text, Gap>,
   usable: [Text],
@@ -49,7 +49,7 @@ spec fn is_worked_out(
 
 proof fn asks_are_enough(
   rules: Clearance,
-  goal: Goal,
+  goal: Portion,
   terms: Terms,
   gaps: Map<Text, Gap>,
   usable: [Text],
@@ -77,7 +77,7 @@ proof fn asks_are_enough(
 
 proof fn asks_are_needed(
   rules: Clearance,
-  goal: Goal,
+  goal: Portion,
   terms: Terms,
   gaps: Map<Text, Gap>,
   usable: [Text],
@@ -110,7 +110,7 @@ proof fn asks_are_needed(
 }
 
 // The requests are about these texts alone, and are just enough for each.
-spec fn are_for(rules: Clearance, goals: [Goal], requests: [Request]) -> Bool {
+spec fn are_for(rules: Clearance, goals: [Portion], requests: [Request]) -> Bool {
   (every goal in goals {
     would_clear(rules, goal, asks_about(requests, goal.text.work))
       and needs_all(rules, goal, asks_about(requests, goal.text.work))
@@ -132,27 +132,32 @@ proof fn adding_a_work(requests: [Request], more: [Request], work: Text, wanted:
   prove requests.filter(request => request.work == work).size == 0
 }
 
-spec fn have_distinct_texts(goals: [Goal]) -> Bool {
+spec fn have_distinct_texts(goals: [Portion]) -> Bool {
   every at, goal in goals {
     every earlier in 0..at { goals[earlier].text != goal.text }
   }
 }
 
-spec fn have_distinct_works(goals: [Goal]) -> Bool {
+spec fn have_distinct_works(goals: [Portion]) -> Bool {
   every at, goal in goals {
     every earlier in 0..at { goals[earlier].text.work != goal.text.work }
   }
 }
 
-proof fn one_version_will_do(found: Survey, best: [Goal], wanting: [Goal], needed: [Request]) {
+proof fn one_version_will_do(
+  found: Survey,
+  best: [Portion],
+  wanting: [Portion],
+  needed: [Request],
+) {
   spec rules = found.rules
 
   require are_goals_in(found, best), are_for(rules, wanting, needed)
   require every goal in wanting { best.has(goal) }
   require every goal in best {
     wanting.has(goal)
-      or prospects.includes(wanting, goal.text.in_translation())
-      or not cannot_be_cleared(rules, goal.text, goal.is_cut)
+      or keeps(wanting, goal.text.in_translation())
+      or not cannot_be_cleared(rules, goal)
   }
 
   claim are_just_enough(rules, best, needed)
@@ -169,36 +174,41 @@ proof fn one_version_will_do(found: Survey, best: [Goal], wanting: [Goal], neede
   }
 }
 
-proof fn fit_needs_nothing(rules: Clearance, goal: Goal, granted: [Ask]) {
-  claim cannot_be_cleared(rules, goal.text, goal.is_cut) or would_clear(rules, goal, granted)
+proof fn fit_needs_nothing(rules: Clearance, goal: Portion, granted: [Ask]) {
+  claim cannot_be_cleared(rules, goal) or would_clear(rules, goal, granted)
 }
 
-proof fn unfit_needs_something(rules: Clearance, goal: Goal, granted: [Ask]) {
-  require cannot_be_cleared(rules, goal.text, goal.is_cut), would_clear(rules, goal, granted)
+proof fn unfit_needs_something(rules: Clearance, goal: Portion, granted: [Ask]) {
+  require cannot_be_cleared(rules, goal), would_clear(rules, goal, granted)
   claim granted.size > 0
 }
 
-proof fn translating_needs_more(rules: Clearance, goal: Goal, translated: Goal, granted: [Ask]) {
+proof fn translating_needs_more(
+  rules: Clearance,
+  goal: Portion,
+  translated: Portion,
+  granted: [Ask],
+) {
   require translated.text == goal.text.in_translation(), translated.is_cut or not goal.is_cut
   require would_clear(rules, translated, granted)
   claim would_clear(rules, goal, granted)
 }
 
-proof fn aims_well(found: Survey, best: [Goal], needed: [Request], requests: [Request]) {
+proof fn aims_well(found: Survey, best: [Portion], needed: [Request], requests: [Request]) {
   spec rules = found.rules
 
   require is_best(rules, found.root, best), are_just_enough(rules, best, needed)
   require stand_for(rules.corpus, requests, needed)
   require if has_no_setbacks(rules) {
-    every text in found.texts { includes_whole(best, text) }
+    every text in found.texts { keeps_whole(best, text) }
   }
 
   claim aim_at_the_best(rules, found.root, requests)
   claim if has_no_setbacks(rules) and requests.is_empty() { found.unfit.is_empty() }
 
   if has_no_setbacks(rules) and requests.is_empty() {
-    prove every goal in best { not cannot_be_cleared(rules, goal.text, goal.is_cut) } by {
-      if cannot_be_cleared(rules, goal.text, goal.is_cut) {
+    prove every goal in best { not cannot_be_cleared(rules, goal) } by {
+      if cannot_be_cleared(rules, goal) {
         unfit_needs_something(rules, goal, asks_about(needed, goal.text.work))
       }
     }
@@ -211,7 +221,7 @@ proof fn fit_needs_no_requests(found: Survey) {
   require found.unfit.is_empty()
   claim aim_at_the_best(found.rules, found.root, [])
 
-  best = found.texts.map(text => Goal { text, is_cut: false })
+  best = found.texts.map(text => Portion { text, is_cut: false })
   prospects.whole_is_best(found, best)
   one_version_will_do(found, best, [], [])
 }
