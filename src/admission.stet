@@ -129,7 +129,7 @@ pub fn decide(corpus: Corpus, edition: Edition, document: Str) -> Decision {
   claim every request in result.requests { may_request(rules, request) }
 
   found = Survey(Clearance { corpus, edition }, document)
-  if found.barred.has(found.root) {
+  if found.losses.barred.has(found.root) {
     return Decision {
       document,
       verdict: :exclude(found.why_barred(found.root)),
@@ -144,7 +144,7 @@ pub fn decide(corpus: Corpus, edition: Edition, document: Str) -> Decision {
   proof cut_means_removed(found, retained, removals)
   prove if removals.is_empty() { found.unfit.is_empty() } by { whole_means_fit(found, retained) }
   prove if removals.size > 0 {
-    found.tainted.has(removals[0].quoted) and not found.unfit.is_empty()
+    found.losses.tainted.has(removals[0].quoted) and not found.unfit.is_empty()
   }
 
   Decision {
@@ -157,32 +157,22 @@ pub fn decide(corpus: Corpus, edition: Edition, document: Str) -> Decision {
 }
 
 fn retained_texts(found: Survey) -> List<Retained> {
-  proved require not found.barred.has(found.root)
-  claim keeps(portions(result), found.root)
+  proved require not found.losses.barred.has(found.root)
+  claim found.is_left_with(found.losses, portions(result))
   claim is_lawful(found.rules, result)
   claim every kept in result { has_first_choice(found.rules, kept) }
   claim every kept in result { cites_its_grants(found.rules, kept) }
-  claim is_rooted(found.rules.corpus, found.root, result.map(kept => kept.text))
-  claim every kept in result { not found.barred.has(kept.text) }
-  claim every kept in result { kept.is_cut == found.tainted.has(kept.text) }
-  claim every kept in result {
-    every inner: Version {
-      if holds(found.rules.corpus, kept.text, inner) {
-        keeps(portions(result), inner) or found.barred.has(inner)
-      }
-    }
+
+  remains = found.what_remains(found.losses)
+  spec all = remains
+  var retained = List<Retained>()
+  retained.reserve_exact(remains.size)
+  for at, kept in take remains {
+    invariant portions(retained) == all[..at]
+
+    retained.push(retain(found.rules, kept))
   }
 
-  texts = contents.everything_in(found.rules.corpus, found.root, skipped: found.barred)
-  proof contents.has_all_rooted(found.rules.corpus, found.root, found.texts, texts)
-  retained =
-    texts.map(text => retain(found.rules, Portion { text, is_cut: found.tainted.has(text) }))
-  prove every text in texts {
-    found.tainted.has(text) or keeps_whole(portions(retained), text)
-  }
-
-  prove retained.map(kept => kept.text) == texts
-  prove every text in texts { keeps(portions(retained), text) }
   retained
 }
 
@@ -202,7 +192,7 @@ fn removed_passages(found: Survey, retained: [Retained]) -> List<Removal> {
   claim every kept in retained { names_barred_passages(found, kept.text, result) }
   claim every removal in result {
     keeps(portions(retained), removal.within)
-      and found.barred.has(removal.quoted)
+      and found.losses.barred.has(removal.quoted)
       and is_passage(found.rules.corpus, removal)
       and is_to_blame(found.rules, removal.reason)
   }
@@ -217,21 +207,21 @@ fn barred_passages(found: Survey, within: Version) -> List<Removal> {
   claim names_barred_passages(found, within, result)
   claim every removal in result {
     removal.within == within
-      and found.barred.has(removal.quoted)
+      and found.losses.barred.has(removal.quoted)
       and is_passage(found.rules.corpus, removal)
       and is_to_blame(found.rules, removal.reason)
   }
 
   contents.excerpts(found.rules.corpus, within).filter_map(excerpt => {
     quoted = within.quoted_in(found.rules.corpus, excerpt)
-    if not found.barred.has(quoted) { return none }
+    if not found.losses.barred.has(quoted) { return none }
     Removal { passage: excerpt.passage, within, quoted, reason: found.why_barred(quoted) }
   })
 }
 
 spec fn names_barred_passages(found: Survey, within: Version, removals: [Removal]) -> Bool {
   every excerpt in contents.excerpts(found.rules.corpus, within) {
-    not found.barred.has(within.quoted_in(found.rules.corpus, excerpt))
+    not found.losses.barred.has(within.quoted_in(found.rules.corpus, excerpt))
       or names(removals, within, excerpt.passage)
   }
 }

@@ -1,9 +1,8 @@
 // A document's best outcome: the one it would get if all that may still be requested were granted.
 import ./clearance { Clearance, has_known_terms }
-import ./contents {
-  Link, Version, all_lead_to, are_distinct, holds, is_rooted, stays_clear, translates,
-}
+import ./contents { Version, holds, is_rooted }
 import ./corpus { Corpus }
+import ./losses { Losses, are_tainted_by }
 import ./portion { Portion, is_outcome, keeps, keeps_whole }
 import ./survey { Survey, cannot_be_cleared }
 import ./terms { more_is_enough }
@@ -98,7 +97,8 @@ pub fn best_outcome(found: Survey, given_up: Set<Text>) -> List<Portion> {
   }
 
   rules = found.rules
-  hopeless = hopeless_among(rules, found.unfit, given_up, is_cut: false)
+  hopeless =
+    found.unfit.filter(text => is_beyond_hope(rules, Portion { text, is_cut: false }, given_up))
   if hopeless.is_empty() {
     whole = found.texts.map(text => Portion { text, is_cut: false })
     proof whole_is_best(found, whole)
@@ -107,47 +107,19 @@ pub fn best_outcome(found: Survey, given_up: Set<Text>) -> List<Portion> {
 
   proof hopeless_means_setback(rules, Portion { text: hopeless[0], is_cut: false }, given_up)
 
-  // These follow the same rules as a survey's.
-  links = contents.links_from(rules.corpus, found.texts)
-  tainted = contents.leading_to(hopeless, links)
-  stuck = hopeless_among(rules, tainted.keys(), given_up, is_cut: true)
-  translations = links.filter(link => link.is_translation(rules.corpus))
-  barred = contents.leading_to(stuck, translations)
-
-  proof contents.stays_within(tainted, barred.keys(), stuck, translations)
-  proof nothing_does_better(rules, given_up, hopeless, links, tainted, stuck, translations, barred)
-  proof translation_is_tainted_too(found, given_up, hopeless, links, tainted)
-  what_remains(found, tainted, barred)
+  lost =
+    losses.spread(rules.corpus, found.texts, hopeless, cut => is_beyond_hope(rules, cut, given_up))
+  proof translation_is_tainted_too(found, given_up, hopeless, lost)
+  prove is_unavoidable(rules, lost)
+  best = if lost.barred.has(found.root) { [] } else { found.what_remains(lost) }
+  proof remainder_is_best(found, lost, best)
+  best
 }
 
-fn what_remains(found: Survey, tainted: Set<Version>, barred: Set<Version>) -> List<Portion> {
-  proved require spreads_outward(found, tainted, barred)
-  proved require is_unavoidable(found.rules, tainted, barred)
-  proved require carries_into_translation(found, tainted)
-  claim is_best(found.rules, found.root, result)
-  claim are_goals_in(found, result)
+fn is_beyond_hope(rules: Clearance, goal: Portion, given_up: Set<Text>) -> Bool {
+  claim result == is_hopeless(rules, goal, given_up)
 
-  if barred.has(found.root) { return [] }
-
-  texts = contents.everything_in(found.rules.corpus, found.root, skipped: barred)
-  proof contents.has_all_rooted(found.rules.corpus, found.root, found.texts, texts)
-  goals = texts.map(text => Portion { text, is_cut: tainted.has(text) })
-  prove every text in texts { keeps(goals, text) }
-  proof remainder_is_best(found, tainted, barred, goals)
-  goals
-}
-
-fn hopeless_among(
-  rules: Clearance,
-  texts: [Version],
-  given_up: Set<Text>,
-  is_cut: Bool,
-) -> List<Version> {
-  claim every text: Version {
-    result.has(text) == (texts.has(text) and is_hopeless(rules, Portion { text, is_cut }, given_up))
-  }
-
-  texts.filter(text => given_up.has(text.work) or not can_attain(rules, Portion { text, is_cut }))
+  given_up.has(goal.text.work) or not can_attain(rules, goal)
 }
 
 fn can_attain(rules: Clearance, goal: Portion) -> Bool {

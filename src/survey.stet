@@ -1,8 +1,9 @@
 // Works out which of the texts in one document have to be cut, and which can't be published at all.
 import graph
 import ./clearance { Clearance, known_terms }
-import ./contents { Link, Version, all_lead_to, holds, stays_clear, stays_within, translates }
-import ./portion { Portion, is_outcome, keeps, keeps_whole }
+import ./contents { Version, are_distinct, holds, is_rooted }
+import ./losses { Losses, are_tainted_by }
+import ./portion { Portion, is_outcome, keeps }
 
 // A portion that's published, the licenses that it's published under, and the refs of the grants
 // that it relies on. The portion's fields are spelled out, since callers and the JSON see them.
@@ -29,52 +30,39 @@ pub spec fn is_lawful(rules: Clearance, plan: [Retained]) -> Bool {
   is_outcome(rules.corpus, portions(plan)) and every kept in plan { is_cleared(rules, kept) }
 }
 
-// A text is *unfit* if its own terms don't suit the edition even when it's left whole, *tainted* if
-// it's unfit or holds a text that is, and *barred* if no removal would let it be published.
+// All the texts in a document, and what it loses as things stand. The unfit ones are those whose
+// own terms don't suit the edition even when they're left whole.
 pub type Survey {
   pub readonly rules: Clearance,
   pub readonly root: Version,
   pub readonly texts: List<Version>,
   pub readonly unfit: List<Version>,
-  pub readonly tainted: Set<Version>,
-  pub readonly barred: Set<Version>,
+  pub readonly losses: Losses,
 }
-  claim @texts.has(@root) and contents.is_rooted(@rules.corpus, @root, @texts)
-  claim contents.are_distinct(@texts)
+  claim @texts.has(@root) and is_rooted(@rules.corpus, @root, @texts) and are_distinct(@texts)
+  claim every outer in @texts {
+    every inner: Version {
+      if holds(@rules.corpus, outer, inner) { @texts.has(inner) }
+    }
+  }
   claim every text: Version {
     @unfit.has(text)
       == (@texts.has(text) and cannot_be_cleared(@rules, Portion { text, is_cut: false }))
   }
-  claim every outer in @texts {
-    every inner: Version {
-      if holds(@rules.corpus, outer, inner) {
-        @texts.has(inner) and (@tainted.has(outer) or not @tainted.has(inner))
-      }
-    }
-  }
-  claim every outer in @texts {
-    every inner: Version {
-      if translates(@rules.corpus, outer, inner) and @barred.has(inner) { @barred.has(outer) }
-    }
-  }
-  claim every text in @barred { @tainted.has(text) }
+  claim @losses.have_spread(@rules.corpus, @texts)
+  claim every text in @unfit { @losses.barred.has(text) }
   claim every text in @texts {
-    @barred.has(text) or not cannot_be_cleared(@rules, Portion { text, is_cut: @tainted.has(text) })
+    @losses.barred.has(text)
+      or not cannot_be_cleared(@rules, Portion { text, is_cut: @losses.tainted.has(text) })
   }
 
   // Nothing is tainted without cause.
-  claim @tainted.is_empty() or not @unfit.is_empty()
-  claim every at, outer in @tainted.keys() {
-    @barred.has(outer)
-      or any earlier in 0..at { holds(@rules.corpus, outer, @tainted.keys()[earlier]) }
-  }
+  claim @losses.tainted.is_empty() or not @unfit.is_empty()
+  claim are_tainted_by(@rules.corpus, @losses.tainted.keys(), @unfit)
 
   // No lawful plan keeps a barred text, or keeps a tainted one whole.
   claim every plan: List<Retained> {
-    if is_lawful(@rules, plan) {
-      (every text in @barred { not keeps(portions(plan), text) })
-        and every text in @tainted { not keeps_whole(portions(plan), text) }
-    }
+    if is_lawful(@rules, plan) { @losses.are_borne_by(portions(plan)) }
   }
 
 pub table Problem  | description: Str {
@@ -99,28 +87,43 @@ pub spec fn is_to_blame(rules: Clearance, reason: Reason) -> Bool {
 pub fn Survey.new(rules: Clearance, document: Str) -> Survey {
   root = Version { work: document }
   texts = contents.everything_in(rules.corpus, root)
-  links = contents.links_from(rules.corpus, texts)
   unfit = without_licenses(rules, texts, is_cut: false)
-  tainted = contents.leading_to(unfit, links)
-  prove tainted.is_empty() or unfit.has(tainted.keys()[0])
+  lost = losses.spread(rules.corpus, texts, unfit, cut => licenses_for(rules, cut) is none)
+  prove lost.tainted.is_empty() or unfit.has(lost.tainted.keys()[0])
+  prove every text in unfit { cannot_be_cleared(rules, Portion { text, is_cut: true }) }
+  proof lawful_plans_bear(rules, lost, unfit)
+  Survey { rules, root, texts, unfit, losses: lost }
+}
 
-  // An excerpt can be removed from its text, but an original can't be removed from its translation.
-  stuck = without_licenses(rules, tainted.keys(), is_cut: true)
-  translations = links.filter(link => link.is_translation(rules.corpus))
-  barred = contents.leading_to(stuck, translations)
-
-  proof stays_within(tainted, barred.keys(), stuck, translations)
-  prove every plan: List<Retained> {
-    if is_lawful(rules, plan) {
-      (every text in barred { not keeps(portions(plan), text) })
-        and every text in tainted { not keeps_whole(portions(plan), text) }
+// These portions are just what's left of the document after those losses.
+pub spec fn Survey.is_left_with(self, lost: Losses, remains: [Portion]) -> Bool {
+  texts = remains.map(kept => kept.text)
+  keeps(remains, @root)
+    and is_rooted(@rules.corpus, @root, texts)
+    and are_distinct(texts)
+    and every kept in remains {
+      @texts.has(kept.text)
+        and not lost.barred.has(kept.text)
+        and kept.is_cut == lost.tainted.has(kept.text)
+        and every inner: Version {
+          if holds(@rules.corpus, kept.text, inner) {
+            keeps(remains, inner) or lost.barred.has(inner)
+          }
+        }
     }
-  } by {
-    tainted_is_never_whole(rules, plan, tainted.keys(), unfit, links)
-    barred_is_never_kept(rules, plan, barred.keys(), stuck, translations)
-  }
+}
 
-  Survey { rules, root, texts, unfit, tainted, barred }
+// Returns the portions that these losses leave, nearest first.
+pub fn Survey.what_remains(self, lost: Losses) -> List<Portion> {
+  proved require lost.have_spread(@rules.corpus, @texts), not lost.barred.has(@root)
+  claim @is_left_with(lost, result) and is_outcome(@rules.corpus, result)
+
+  texts = contents.everything_in(@rules.corpus, @root, skipped: lost.barred)
+  proof contents.has_all_rooted(@rules.corpus, @root, @texts, texts)
+  remains = texts.map(text => Portion { text, is_cut: lost.tainted.has(text) })
+  prove remains.map(kept => kept.text) == texts
+  prove every text in texts { keeps(remains, text) }
+  remains
 }
 
 pub fn licenses_for(rules: Clearance, portion: Portion) -> List<Text>? {
@@ -146,7 +149,7 @@ fn without_licenses(rules: Clearance, texts: [Version], is_cut: Bool) -> List<Ve
 }
 
 pub fn Survey.why_barred(self, text: Version) -> Reason {
-  require @barred.has(text)
+  require @losses.barred.has(text)
   claim is_to_blame(@rules, result)
 
   lineage = graph.reachable([text], outer => contents.originals(@rules.corpus, outer)).keys()
@@ -159,44 +162,20 @@ pub fn Survey.why_barred(self, text: Version) -> Reason {
     }
   }
 
-  stuck = without_licenses(@rules, lineage.filter(each => @tainted.has(each)), is_cut: true)
+  stuck = without_licenses(@rules, lineage.filter(each => @losses.tainted.has(each)), is_cut: true)
   uncut = stuck.first() else panic("a text is only barred by its own terms or an original's")
   Reason { work: uncut.work, is_translated: uncut.is_translated, problem: :cannot_be_cut }
 }
 
-proof fn tainted_is_never_whole(
-  rules: Clearance,
-  plan: [Retained],
-  tainted: [Version],
-  unfit: [Version],
-  links: [Link],
-) {
-  require is_lawful(rules, plan), all_lead_to(tainted, unfit, links)
+proof fn lawful_plans_bear(rules: Clearance, lost: Losses, unfit: [Version]) {
+  require lost.follow_from(rules.corpus, unfit)
   require every text in unfit { cannot_be_cleared(rules, Portion { text, is_cut: false }) }
-  require every link in links { holds(rules.corpus, link.outer, link.inner) }
-  claim every text in tainted { not keeps_whole(portions(plan), text) }
-
-  whole = plan.filter(kept => not kept.is_cut).map(kept => kept.text)
-  prove every text: Version { whole.has(text) == keeps_whole(portions(plan), text) }
-  stays_clear(whole, tainted, unfit, links)
-}
-
-proof fn barred_is_never_kept(
-  rules: Clearance,
-  plan: [Retained],
-  barred: [Version],
-  stuck: [Version],
-  translations: [Link],
-) {
-  require is_lawful(rules, plan), all_lead_to(barred, stuck, translations)
-  require every text in stuck {
-    cannot_be_cleared(rules, Portion { text, is_cut: true })
-      and not keeps_whole(portions(plan), text)
+  require every text in lost.stuck { cannot_be_cleared(rules, Portion { text, is_cut: true }) }
+  claim every plan: List<Retained> {
+    if is_lawful(rules, plan) { lost.are_borne_by(portions(plan)) }
   }
 
-  require every link in translations { translates(rules.corpus, link.outer, link.inner) }
-  claim every text in barred { not keeps(portions(plan), text) }
-
-  all = plan.map(kept => kept.text)
-  stays_clear(all, barred, stuck, translations)
+  prove every plan: List<Retained> {
+    if is_lawful(rules, plan) { losses.avoids(portions(plan), unfit, lost.stuck) }
+  }
 }

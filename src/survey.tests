@@ -5,7 +5,7 @@ import ./samples { corpus_of, open, work }
 fn obstacle(works: [Entry]) -> Reason? {
   corpus = corpus_of(works)
   survey = Survey(Clearance { corpus, edition: open }, works[0].id)
-  if survey.barred.has(survey.root) { survey.why_barred(survey.root) } else { none }
+  if survey.losses.barred.has(survey.root) { survey.why_barred(survey.root) } else { none }
 }
 
 test "a text is barred by its own terms" {

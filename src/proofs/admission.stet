@@ -18,7 +18,7 @@ proof fn cut_means_removed(found: Survey, retained: [Retained], removals: [Remov
 
   require is_lawful(found.rules, retained)
   require every kept in retained {
-    not found.barred.has(kept.text) and kept.is_cut == found.tainted.has(kept.text)
+    not found.losses.barred.has(kept.text) and kept.is_cut == found.losses.tainted.has(kept.text)
   }
 
   require every kept in retained {
@@ -34,7 +34,7 @@ proof fn cut_means_removed(found: Survey, retained: [Retained], removals: [Remov
 
   claim every kept in retained { kept.is_cut == is_abridged(corpus, removals, kept.text) }
 
-  prove every at, text in found.tainted.keys() {
+  prove every at, text in found.losses.tainted.keys() {
     if keeps(portions(retained), text) { is_abridged(corpus, removals, text) }
   } by {
     tainted_loses_a_passage(found, retained, removals, at)
@@ -59,11 +59,11 @@ proof fn tainted_loses_a_passage(
   at: Int,
 ) {
   spec corpus = found.rules.corpus
-  spec tainted = found.tainted.keys()
+  spec tainted = found.losses.tainted.keys()
 
   require 0 <= at < tainted.size, keeps(portions(retained), tainted[at])
   require accounts_for_parts(corpus, retained, removals)
-  require every kept in retained { not found.barred.has(kept.text) }
+  require every kept in retained { not found.losses.barred.has(kept.text) }
 
   claim any depth in 0..=at { loses_a_passage(corpus, removals, tainted[at], depth) }
 
