@@ -1,6 +1,6 @@
 import ./corpus { Corpus }
 import ./generated { any_catalog }
-import ./samples { catalog_of, grant, only_in, refusal, thanking, work }
+import ./samples { acknowledged, catalog_of, grant, only_in, refusal, work }
 
 fn with_answers(answers: [Answer]) -> Catalog {
   works = [work("a", "NC OR SA"), work("b", "NC OR Mystery"), work("unstated", "")]
@@ -50,28 +50,28 @@ test "a misspelled permission or waiver is named" {
 
 test "an acknowledgment has to have something to see" {
   sell = grant("L", "a", "NC", ["sell"])
-  expect flaws(thanking("with thanks", sell)) == []
-  expect flaws(thanking(each("", " \n", "\u{a0}\u{200b}", "\u{200d}"), sell))
+  expect flaws(acknowledged("with thanks", sell)) == []
+  expect flaws(acknowledged(each("", " \n", "\u{a0}\u{200b}", "\u{200d}"), sell))
     == [:blank_acknowledgment]
 }
 
 test "a refusal with an acknowledgment is named, even if that's blank" {
-  no = thanking(each("with thanks", " "), refusal("L-9", "a", "NC", ["sell"]))
+  no = acknowledged(each("with thanks", " "), refusal("L-9", "a", "NC", ["sell"]))
   expect faults([no]).map(fault => fault.text())
     == [`the answer "L-9" is a refusal, so it can't have an acknowledgment`]
 }
 
 test "a grant can't go without an acknowledgment if its letter has one for the work" {
-  thanked = thanking("with thanks", grant("L-1", "a", "NC", ["cut"]))
-  expect faults([thanked, grant("L-1", "a", "NC", ["sell"])]).map(fault => fault.text())
+  first = acknowledged("with thanks", grant("L-1", "a", "NC", ["cut"]))
+  expect faults([first, grant("L-1", "a", "NC", ["sell"])]).map(fault => fault.text())
     == [`the answer "L-1" has an acknowledgment on only some of its grants about "a"`]
 }
 
 test "a grant's acknowledgment counts for its letter even if it's at fault, and a refusal's doesn't" {
   bare = grant("L", "a", "NC", ["sell"])
-  expect faults([bare, thanking(" ", bare)]).map(fault => fault.flaw)
+  expect faults([bare, acknowledged(" ", bare)]).map(fault => fault.flaw)
     == [:missing_acknowledgment("a"), :blank_acknowledgment]
-  expect faults([bare, thanking("thanks", refusal("L", "a", "NC", ["cut"]))])
+  expect faults([bare, acknowledged("thanks", refusal("L", "a", "NC", ["cut"]))])
       .map(fault => fault.flaw)
     == [:acknowledged_refusal]
 }
@@ -104,10 +104,10 @@ test "answers don't contradict each other if they're about different things" {
 test "an unknown word comes after a contradiction, and before a missing acknowledgment" {
   slip = grant("L", "a", "NC", ["sell", "Cut", "Share"], ["Share-alike"])
   expect flaws(slip) == [:unknown_permission("Cut")]
-  expect flaws(thanking(" ", slip)) == [:blank_acknowledgment]
+  expect flaws(acknowledged(" ", slip)) == [:blank_acknowledgment]
   expect faults([slip, refusal("M", "a", "NC", ["sell"])])[0].flaw
     == :contradicts("M", "sell", "open")
-  expect faults([slip, thanking("thanks", grant("L", "a", "NC", ["cut"]))])
+  expect faults([slip, acknowledged("thanks", grant("L", "a", "NC", ["cut"]))])
     == [Fault { ref: "L", flaw: :unknown_permission("Cut") }]
 }
 

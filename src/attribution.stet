@@ -1,11 +1,13 @@
-// Attribution lists.
+// Attribution lists. An Acknowledgment is the words that a grant asks for. A Credit is one line of
+// a list, with a source and the acknowledgments that it's owed. A Tally gathers the credits.
 import ./clearance { Clearance }
+import ./corpus { Acknowledgment }
 import ./survey { Retained }
 
 part proofs/attribution
 
 // The text is from this source, and a license that it's published under needs attribution.
-pub spec fn owes_credit(rules: Clearance, kept: Retained, source: Str) -> Bool {
+pub spec fn owes_attribution(rules: Clearance, kept: Retained, source: Str) -> Bool {
   opaque
 
   rules.corpus.works.get(kept.text.work) is some(work)
@@ -15,22 +17,26 @@ pub spec fn owes_credit(rules: Clearance, kept: Retained, source: Str) -> Bool {
     }
 }
 
-// The text is from this source, and relies on a grant that has this acknowledgment.
-pub spec fn owes_thanks(rules: Clearance, kept: Retained, source: Str, words: Str) -> Bool {
-  changes = kept.portion().changes()
+// The text is from this source, and relies on the grant that asks for this.
+pub spec fn is_owed(rules: Clearance, kept: Retained, source: Str, asked: Acknowledgment) -> Bool {
   rules.corpus.works.get(kept.text.work) is some(work)
     and work.source == source
-    and any asked in rules.corpus.acknowledgments_for(kept.text.work) {
-      asked.words == words
-        and any name in kept.licenses { rules.supplies(asked.grant, name, changes) }
-    }
+    and any name in kept.licenses { rules.supplies(asked.grant, name, kept.portion().changes()) }
 }
 
-pub spec fn owes_mention(rules: Clearance, kept: Retained, source: Str) -> Bool {
-  owes_credit(rules, kept, source) or any words: Text { owes_thanks(rules, kept, source, words) }
+pub spec fn owes_acknowledgment(rules: Clearance, kept: Retained, source: Str, words: Str) -> Bool {
+  any asked in rules.corpus.acknowledgments_for(kept.text.work) {
+    asked.words == words and is_owed(rules, kept, source, asked)
+  }
 }
 
-// One entry of an attribution list.
+// The text gives its source a place in the list, for either of those reasons.
+pub spec fn owes_credit(rules: Clearance, kept: Retained, source: Str) -> Bool {
+  owes_attribution(rules, kept, source)
+    or any words: Text { owes_acknowledgment(rules, kept, source, words) }
+}
+
+// A source may only be named once, so all of its texts' acknowledgments share one credit.
 pub data Credit { source: Text, acknowledgments: List<Text> }
 
 pub fn Credit.line(self) -> Text {
@@ -52,12 +58,12 @@ pub spec fn are_due(rules: Clearance, retained: [Retained], credits: [Credit]) -
   sources = credits.map(credit => credit.source)
   has_no_repeats(sources)
     and (every source: Text {
-      sources.has(source) == any kept in retained { owes_mention(rules, kept, source) }
+      sources.has(source) == any kept in retained { owes_credit(rules, kept, source) }
     })
     and every credit in credits {
       has_no_repeats(credit.acknowledgments) and every words: Text {
         credit.acknowledgments.has(words)
-          == any kept in retained { owes_thanks(rules, kept, credit.source, words) }
+          == any kept in retained { owes_acknowledgment(rules, kept, credit.source, words) }
       }
     }
 }
@@ -77,150 +83,140 @@ pub spec fn is_list_for(rules: Clearance, retained: [Retained], lines: [Text]) -
   }
 }
 
-// What some texts owe between them, whether they're one document's or a whole edition's.
-pub data Dues { sources: Set<Text> = Set(), thanks: Set<Thanks> = Set() }
+// The credits that have been gathered so far, for one document or for a whole edition.
+pub data Tally {
+  sources: Set<Text> = Set(),
 
-// An acknowledgment that's owed to a source, and where its grant is among the catalog's answers.
-pub data Thanks { source: Text, words: Text, position: Int }
-
-spec fn has_thanks(thanks: [Thanks], source: Str, words: Str) -> Bool {
-  any owed in thanks { owed.source == source and owed.words == words }
+  // For each source, the words that it's owed, and the position of the first grant to ask for them.
+  acknowledgments: Map<Text, Map<Text, Int>> = Map(),
 }
 
-pub spec fn Dues.has_thanks(self, source: Str, words: Str) -> Bool {
-  has_thanks(@thanks.keys(), source, words)
+pub spec fn Tally.acknowledges(self, source: Str, words: Str) -> Bool {
+  @acknowledgments.get(source) is some(positions) and positions.has(words)
 }
 
-pub spec fn Dues.are_for(self, rules: Clearance, retained: [Retained]) -> Bool {
+pub spec fn Tally.is_for(self, rules: Clearance, retained: [Retained]) -> Bool {
   (every source: Text {
-    @sources.has(source) == any kept in retained { owes_mention(rules, kept, source) }
+    @sources.has(source) == any kept in retained { owes_credit(rules, kept, source) }
   })
     and every source: Text, words: Text {
-      @has_thanks(source, words) == any kept in retained { owes_thanks(rules, kept, source, words) }
+      @acknowledges(source, words)
+        == any kept in retained { owes_acknowledgment(rules, kept, source, words) }
     }
 }
 
-pub fn Dues.add_all(edit self, rules: Clearance, retained: [Retained]) {
+pub fn Tally.add_all(edit self, rules: Clearance, retained: [Retained]) {
   claim every source: Text {
     @sources.has(source)
-      == ((old @sources).has(source) or any kept in retained { owes_mention(rules, kept, source) })
+      == ((old @sources).has(source) or any kept in retained { owes_credit(rules, kept, source) })
   }
 
   claim every source: Text, words: Text {
-    @has_thanks(source, words)
-      == ((old self).has_thanks(source, words)
-        or any kept in retained { owes_thanks(rules, kept, source, words) })
+    @acknowledges(source, words)
+      == ((old self).acknowledges(source, words)
+        or any kept in retained { owes_acknowledgment(rules, kept, source, words) })
   }
 
   for kept in retained { @add(rules, kept) }
 }
 
-fn Dues.add(edit self, rules: Clearance, kept: Retained) {
+fn Tally.add(edit self, rules: Clearance, kept: Retained) {
   claim every source: Text {
-    @sources.has(source) == ((old @sources).has(source) or owes_mention(rules, kept, source))
+    @sources.has(source) == ((old @sources).has(source) or owes_credit(rules, kept, source))
   }
 
   claim every source: Text, words: Text {
-    @has_thanks(source, words)
-      == ((old self).has_thanks(source, words) or owes_thanks(rules, kept, source, words))
-  }
-
-  if kept.licenses.any(name => rules.corpus.licenses[name].needs_attribution) {
-    @sources.add(rules.corpus.works[kept.text.work].source)
-  }
-
-  thanks = thanks_for(rules, kept)
-  prove every owed in thanks { owes_thanks(rules, kept, owed.source, owed.words) }
-  spec before = self
-  for at, owed in thanks {
-    invariant every source: Text {
-      @sources.has(source)
-        == (before.sources.has(source) or any done in thanks[..at] { done.source == source })
-    }
-
-    invariant every each: Thanks {
-      @thanks.has(each) == (before.thanks.has(each) or thanks[..at].has(each))
-    }
-
-    @sources.add(owed.source)
-    @thanks.add(owed)
-  }
-}
-
-// The refs in `kept.grants` wouldn't do, since a grant that isn't needed may share one of them.
-fn thanks_for(rules: Clearance, kept: Retained) -> List<Thanks> {
-  claim every source: Text, words: Text {
-    has_thanks(result, source, words) == owes_thanks(rules, kept, source, words)
+    @acknowledges(source, words)
+      == ((old self).acknowledges(source, words) or owes_acknowledgment(rules, kept, source, words))
   }
 
   id = kept.text.work
-  changes = kept.portion().changes()
-  rules.corpus.acknowledgments_for(id).filter_map(asked => {
-    if not rules.is_needed(asked.grant, changes, kept.licenses) { return none }
-    Thanks { source: rules.corpus.works[id].source, words: asked.words, position: asked.position }
-  })
-}
-
-// Returns the attribution list, with its sources in the order that they were added. A source may
-// only be named once, so all of its texts' acknowledgments share one line.
-pub fn Dues.lines(self) -> List<Text> {
-  claim has_no_repeats(result)
-  claim any credits: List<Credit> { @are_met_by(credits) and spells_out(result, credits) }
-
-  if @thanks.is_empty() {
-    spec bare = bare_credits(@sources.keys())
-    prove @are_met_by(bare) and spells_out(@sources.keys(), bare)
-    return @sources.keys()
+  if kept.licenses.any(name => rules.corpus.licenses[name].needs_attribution) {
+    @sources.add(rules.corpus.works[id].source)
   }
 
-  Set.of(@credits().map(credit => credit.line())).keys()
-}
+  spec before = self
+  listed = rules.corpus.acknowledgments_for(id)
+  for at, asked in listed {
+    invariant every source: Text {
+      @sources.has(source)
+        == (before.sources.has(source)
+          or any done in listed[..at] { is_owed(rules, kept, source, done) })
+    }
 
-pub spec fn Dues.are_met_by(self, credits: [Credit]) -> Bool {
-  credits.map(credit => credit.source) == @sources.keys() and every credit in credits {
-    has_no_repeats(credit.acknowledgments) and every words: Text {
-      credit.acknowledgments.has(words) == @has_thanks(credit.source, words)
+    invariant every source: Text, words: Text {
+      @acknowledges(source, words)
+        == (before.acknowledges(source, words) or any done in listed[..at] {
+          done.words == words and is_owed(rules, kept, source, done)
+        })
+    }
+
+    // The refs in `kept.grants` wouldn't do, since a grant that isn't needed may share one of them.
+    if rules.is_needed(asked.grant, kept.portion().changes(), kept.licenses) {
+      @acknowledge(rules.corpus.works[id].source, asked)
     }
   }
 }
 
-fn Dues.credits(self) -> List<Credit> {
-  claim @are_met_by(result)
-
-  listed = @thanks.keys().sorted_by(owed => owed.position)
-  prove every source: Text, words: Text {
-    has_thanks(listed, source, words) == @has_thanks(source, words)
+fn Tally.acknowledge(edit self, owner: Str, asked: Acknowledgment) {
+  claim every source: Text {
+    @sources.has(source) == ((old @sources).has(source) or source == owner)
   }
 
-  by_source = listed.group_by(owed => owed.source)
-  prove every owed in listed {
-    by_source.get(owed.source) is some(group) and group.has(owed)
+  claim every source: Text, words: Text {
+    @acknowledges(source, words)
+      == ((old self).acknowledges(source, words) or source == owner and words == asked.words)
   }
 
-  prove every source, group in by_source {
-    every owed in group { owed.source == source and listed.has(owed) }
-  }
-
-  @sources.keys().map(source => credit_for(source, by_source))
+  @sources.add(owner)
+  edit first =
+    @acknowledgments.get_or_insert(owner, Map()).get_or_insert(asked.words, asked.position)
+  first = min(first, asked.position)
 }
 
-fn credit_for(source: Str, by_source: Map<Text, List<Thanks>>) -> Credit {
-  claim result.source == source and has_no_repeats(result.acknowledgments)
-  claim every words: Text {
-    result.acknowledgments.has(words)
-      == (by_source.get(source) is some(group) and any owed in group { owed.words == words })
+pub spec fn Tally.is_met_by(self, credits: [Credit]) -> Bool {
+  credits.map(credit => credit.source) == @sources.keys() and every credit in credits {
+    has_no_repeats(credit.acknowledgments) and every words: Text {
+      credit.acknowledgments.has(words) == @acknowledges(credit.source, words)
+    }
+  }
+}
+
+// Returns the attribution list, with its sources in the order that they were added.
+pub fn Tally.into_lines(take self) -> List<Text> {
+  claim has_no_repeats(result)
+  claim any credits: List<Credit> {
+    (old self).is_met_by(credits) and spells_out(result, credits)
   }
 
-  group = by_source.get(source) else return Credit { source, acknowledgments: [] }
-  Credit { source, acknowledgments: Set.of(group.map(owed => owed.words)).keys() }
+  // Without this shortcut, a review of 100,000 documents takes about 5% longer.
+  if @acknowledgments.is_empty() {
+    spec bare = bare_credits(@sources.keys())
+    prove @is_met_by(bare) and spells_out(@sources.keys(), bare)
+    return @sources.into_list()
+  }
+
+  credits = @sources.keys().map(source => @credit_for(source))
+  prove @is_met_by(credits)
+  Set.of(credits.map(credit => credit.line())).keys()
+}
+
+fn Tally.credit_for(self, source: Str) -> Credit {
+  claim result.source == source and has_no_repeats(result.acknowledgments)
+  claim every words: Text {
+    result.acknowledgments.has(words) == @acknowledges(source, words)
+  }
+
+  positions = @acknowledgments.get(source) else return Credit { source, acknowledgments: [] }
+  Credit { source, acknowledgments: positions.keys().sorted_by(words => positions[words]) }
 }
 
 pub fn list_for(rules: Clearance, retained: [Retained]) -> List<Text> {
   claim has_no_repeats(result) and is_list_for(rules, retained, result)
 
-  var dues = Dues {}
-  dues.add_all(rules, retained)
-  dues.lines()
+  var tally = Tally {}
+  tally.add_all(rules, retained)
+  tally.into_lines()
 }
 
 pub spec fn has_no_repeats(sources: [Text]) -> Bool {

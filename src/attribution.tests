@@ -2,7 +2,7 @@ import ./catalog { Answer, Catalog, Edition, Entry }
 import ./corpus { Corpus }
 import ./generated { any_catalog, leaning_on_grants }
 import ./review { Review }
-import ./samples { academic, answered, grant, may_sell, only_in, open, thanking, work }
+import ./samples { academic, acknowledged, answered, grant, may_sell, only_in, open, work }
 
 // Each document's list, and then the edition's.
 fn lists(works: [Entry], answers: [Answer], edition: Edition = open) -> List<List<Text>> {
@@ -25,13 +25,13 @@ test "a grant that isn't relied on adds nothing, though it shares its ref with o
   )
 
   works = [work("a", "CLOSED OR NC")]
-  expect lists(works, [thanking("unused", unused), may_sell("a", "used")])
+  expect lists(works, [acknowledged("unused", unused), may_sell("a", "used")])
     == [["A (used)"], ["A (used)"]]
-  expect lists(works, [thanking("unused", unused), grant("M", "a", "NC", ["sell"])])
+  expect lists(works, [acknowledged("unused", unused), grant("M", "a", "NC", ["sell"])])
     == [["A"], ["A"]]
 }
 
-test "a source is named once, in its first place, if only some of its texts owe thanks" {
+test "a source is named once, in its first place, if only some of its texts owe an acknowledgment" {
   works = [by_li(work("a", "BY", ["b"])), work("b", "BY"), by_li(work("c", "NC", ["a"]))]
   expect lists(works, [may_sell("c", "thanks")])
     == [["Li", "B"], ["B"], ["Li (thanks)", "B"], ["Li (thanks)", "B"]]
@@ -45,7 +45,7 @@ test "a source's acknowledgments are in the order of the grants, whichever works
 
 test "a work that only needs its grant in translation is named once" {
   works = [work("a", "BY", ["b"], translates: "b"), work("b", "ND")]
-  expect lists(works, [thanking("by consent", grant("L", "b", "ND", ["translate"]))])
+  expect lists(works, [acknowledged("by consent", grant("L", "b", "ND", ["translate"]))])
     == [["A", "B (by consent)"], ["B"], ["A", "B (by consent)"]]
 }
 

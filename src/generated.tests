@@ -295,14 +295,14 @@ test "grants are often relied on, and refusals often change the requests" {
 }
 
 test "acknowledgments are often owed, and an edition often has to merge a source's credits" {
-  var thanking = 0, merging = 0
+  var acknowledging = 0, merging = 0
   for number in 0..500 {
     corpus = Corpus(leaning_on_grants(any_catalog(1, number)))
     reviewed = review.of_edition(corpus, corpus.editions[0])
-    if reviewed.attributions.any(line => line.contains("(")) { thanking += 1 }
+    if reviewed.attributions.any(line => line.contains("(")) { acknowledging += 1 }
     lines = reviewed.decisions.flat_map(decision => decision.attributions)
     if lines.any(line => not reviewed.attributions.has(line)) { merging += 1 }
   }
 
-  expect thanking >= 100 and merging >= 20
+  expect acknowledging >= 100 and merging >= 20
 }

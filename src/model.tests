@@ -241,14 +241,14 @@ fn Model.attributions(self, retained: [Retained]) -> List<Text> {
   }
 
   sources.map(source => {
-    var thanks = List<Text>()
+    var owed = List<Text>()
     for answer in @given.answers {
       if relied_on.has((source, answer)) and answer.acknowledgment is some(words) {
-        thanks.push_unique(spelling(words))
+        owed.push_unique(spelling(words))
       }
     }
 
-    if thanks.is_empty() { source } else { source + " (" + thanks.join("; ") + ")" }
+    if owed.is_empty() { source } else { source + " (" + owed.join("; ") + ")" }
   })
 }
 

@@ -1,7 +1,7 @@
 // The harm that a decision must never do, worded from a reader's side and not from the rules'.
 import ./admission { Removal, decide, names }
 import ./answers { acknowledge_whole_letters }
-import ./attribution { is_list_for, owes_thanks }
+import ./attribution { is_list_for, owes_acknowledgment }
 import ./catalog { Answer, Catalog, Edition, Entry, License }
 import ./clearance { Clearance, has_known_terms }
 import ./contents { Version, translates }
@@ -363,7 +363,7 @@ spec fn makes_an_exception(
 
 // An owner who made an exception finds their words in the list, on a line that starts with the
 // text's source. `decide` and `of_edition` both claim `is_list_for`, so this holds of their lists.
-pub proof fn no_owner_goes_unthanked(
+pub proof fn no_owner_goes_unacknowledged(
   given: Catalog,
   rules: Clearance,
   retained: [Retained],
@@ -383,18 +383,19 @@ pub proof fn no_owner_goes_unthanked(
   }
 
   source = rules.corpus.works[kept.text.work].source
-  prove owes_thanks(rules, kept, source, words)
+  prove owes_acknowledgment(rules, kept, source, words)
 }
 
-// The answer is a part of this letter that grants something for the text, and asks to be thanked.
-spec fn asks_for_thanks(answer: Answer, ref: Str, kept: Retained) -> Bool {
+// The answer is a part of this letter that grants something for the text, and has an
+// acknowledgment.
+spec fn asks_for_acknowledgment(answer: Answer, ref: Str, kept: Retained) -> Bool {
   answer.ref == ref
     and answer.work == kept.text.work
     and answer.outcome is :granted
     and answer.acknowledgment is not none
 }
 
-spec fn carries_thanks(lines: [Text], source: Str, answer: Answer) -> Bool {
+spec fn carries_acknowledgment(lines: [Text], source: Str, answer: Answer) -> Bool {
   answer.acknowledgment is some(written)
     and standard_spelling(written) returns _
     and any line in lines {
@@ -402,9 +403,9 @@ spec fn carries_thanks(lines: [Text], source: Str, answer: Answer) -> Bool {
     }
 }
 
-// A text that cites a letter is never credited bare if the letter asks for thanks for its work.
-// `decide` claims `cites_its_grants` of each text, so this too holds of both kinds of list.
-pub proof fn no_letter_is_cited_without_thanks(
+// A text that cites a letter is never credited bare if the letter has an acknowledgment for its
+// work. `decide` claims `cites_its_grants` of each text, so this too holds of both kinds of list.
+pub proof fn no_letter_is_cited_without_acknowledgment(
   given: Catalog,
   rules: Clearance,
   retained: [Retained],
@@ -415,21 +416,22 @@ pub proof fn no_letter_is_cited_without_thanks(
   require rules.corpus.is_read_from(given), acknowledge_whole_letters(given.answers)
   require is_list_for(rules, retained, lines), cites_its_grants(rules, kept)
   require retained.has(kept), rules.corpus.works.has(kept.text.work)
-  require kept.grants.has(ref), any answer in given.answers { asks_for_thanks(answer, ref, kept) }
+  require kept.grants.has(ref),
+    any answer in given.answers { asks_for_acknowledgment(answer, ref, kept) }
   claim any answer in given.answers {
-    asks_for_thanks(answer, ref, kept)
-      and carries_thanks(lines, rules.corpus.works[kept.text.work].source, answer)
+    asks_for_acknowledgment(answer, ref, kept)
+      and carries_acknowledgment(lines, rules.corpus.works[kept.text.work].source, answer)
   }
 
   cited_letter_makes_an_exception(given, rules, kept, ref)
   prove every answer in given.answers {
-    if asks_for_thanks(answer, ref, kept)
+    if asks_for_acknowledgment(answer, ref, kept)
         and makes_an_exception(given, rules.edition, answer, kept) {
-      carries_thanks(lines, rules.corpus.works[kept.text.work].source, answer)
+      carries_acknowledgment(lines, rules.corpus.works[kept.text.work].source, answer)
     }
   } by {
     if answer.acknowledgment is some(written) and standard_spelling(written) returns words {
-      no_owner_goes_unthanked(given, rules, retained, lines, kept, answer, words)
+      no_owner_goes_unacknowledged(given, rules, retained, lines, kept, answer, words)
     }
   }
 }

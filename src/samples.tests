@@ -68,9 +68,13 @@ pub fn refusal(ref: Str, id: Str, license: Str, permit: [Text], waive: [Text] = 
 
 pub fn only_in(editions: [Text], answer: Answer) -> Answer { Answer { ..answer, editions } }
 
-pub fn thanking(words: Str, answer: Answer) -> Answer { Answer { ..answer, acknowledgment: words } }
+pub fn acknowledged(words: Str, answer: Answer) -> Answer {
+  Answer { ..answer, acknowledgment: words }
+}
 
 // A grant that lets the open edition have an NC work, in return for this acknowledgment.
-pub fn may_sell(id: Str, words: Str) -> Answer { thanking(words, grant("L", id, "NC", ["sell"])) }
+pub fn may_sell(id: Str, words: Str) -> Answer {
+  acknowledged(words, grant("L", id, "NC", ["sell"]))
+}
 
 pub fn untraceable(entry: Entry) -> Entry { Entry { ..entry, untraceable: true } }

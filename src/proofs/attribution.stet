@@ -5,21 +5,21 @@ pub spec fn bare_credits(sources: [Text]) -> [Credit] {
   sources.map(source => Credit { source, acknowledgments: [] })
 }
 
-pub proof fn met_dues_make_the_list(
-  dues: Dues,
+pub proof fn met_tally_makes_the_list(
+  tally: Tally,
   rules: Clearance,
   retained: [Retained],
   lines: [Text],
 ) {
-  require dues.are_for(rules, retained)
-  require any credits: List<Credit> { dues.are_met_by(credits) and spells_out(lines, credits) }
+  require tally.is_for(rules, retained)
+  require any credits: List<Credit> { tally.is_met_by(credits) and spells_out(lines, credits) }
   claim is_list_for(rules, retained, lines)
 }
 
 // The lines are exactly the sources of the texts whose licenses need attribution.
 pub spec fn has_just_sources(rules: Clearance, retained: [Retained], lines: [Text]) -> Bool {
   every source: Text {
-    lines.has(source) == any kept in retained { owes_credit(rules, kept, source) }
+    lines.has(source) == any kept in retained { owes_attribution(rules, kept, source) }
   }
 }
 

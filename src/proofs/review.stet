@@ -15,7 +15,8 @@ proof fn plain_lists_join(rules: Clearance, decisions: [Decision], sources: [Tex
   claim is_list_for(rules, all_retained(decisions), sources)
 
   prove every source: Text {
-    sources.has(source) == any kept in all_retained(decisions) { owes_credit(rules, kept, source) }
+    sources.has(source)
+      == any kept in all_retained(decisions) { owes_attribution(rules, kept, source) }
   } by {
     listed_means_owed(rules, decisions, source)
   }
@@ -33,11 +34,11 @@ proof fn listed_means_owed(rules: Clearance, decisions: [Decision], source: Text
   }
 
   claim (any decision in decisions { decision.attributions.has(source) })
-    == any kept in all_retained(decisions) { owes_credit(rules, kept, source) }
+    == any kept in all_retained(decisions) { owes_attribution(rules, kept, source) }
 
   prove every decision in decisions {
     decision.attributions.has(source)
-      == any kept in decision.retained { owes_credit(rules, kept, source) }
+      == any kept in decision.retained { owes_attribution(rules, kept, source) }
   } by {
     attribution.plain_list_is_sources(rules, decision.retained, decision.attributions)
   }
