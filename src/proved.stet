@@ -210,6 +210,25 @@ pub proof fn the_catalog_is_obeyed(
   }
 }
 
+// `the_catalog_is_obeyed` is about the same routes as `nothing_forbidden_is_published`, and says at
+// least as much of each text on them. Every corpus is read from a catalog.
+pub proof fn obeying_covers_forbidden(
+  given: Catalog,
+  rules: Clearance,
+  document: Str,
+  removals: [Removal],
+  route: [Version],
+  kept: Retained,
+) {
+  require rules.corpus.is_read_from(given)
+  claim is_left_in(rules.corpus, document, removals, route)
+    == is_listed_route(given, document, removals, route)
+  claim if catalog_allows(given, rules.edition, kept) {
+    has_known_terms(rules.corpus, kept.text.work)
+      and permits_uses(rules.corpus, rules.edition, kept.text.work, kept.licenses)
+  }
+}
+
 proof fn listed_route_is_left_in(
   given: Catalog,
   corpus: Corpus,
