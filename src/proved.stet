@@ -3,7 +3,7 @@ import ./admission { Removal, decide, names }
 import ./answers { acknowledge_whole_letters }
 import ./attribution { is_list_for, owes_acknowledgment }
 import ./catalog { Answer, Catalog, Edition, Entry, License }
-import ./clearance { Clearance, has_known_terms }
+import ./clearance { Clearance }
 import ./contents { Version, translates }
 import ./corpus { Corpus }
 import ./portion { keeps }
@@ -24,54 +24,6 @@ spec fn is_left_in(corpus: Corpus, document: Str, removals: [Removal], route: [V
           route[at - 1].quoted_in(corpus, excerpt) == text
             and not names(removals, route[at - 1], excerpt.passage)
         }
-    }
-  }
-}
-
-// The work's terms are met by licenses that each permit all that the edition does with it, by
-// themselves or by a grant.
-spec fn permits_uses(corpus: Corpus, edition: Edition, id: Str, licenses: [Text]) -> Bool {
-  corpus.works.get(id) is some(work)
-    and work.terms is some(terms)
-    and terms.is_met_by(licenses)
-    and every name in licenses {
-      corpus.licenses.get(name) is some(license)
-        and every use in edition.uses { Clearance { corpus, edition }.permits(id, license, use) }
-    }
-}
-
-// Curators who do as a decision says never publish a text whose terms are unknown or forbid it.
-pub proof fn nothing_forbidden_is_published(
-  corpus: Corpus,
-  edition: Edition,
-  document: Text,
-  route: [Version],
-) {
-  claim if decide(corpus, edition, document) returns decision {
-    if decision.verdict is not :exclude(_)
-        and is_left_in(corpus, document, decision.verdict.removals(), route) {
-      every text in route {
-        has_known_terms(corpus, text.work) and any kept in decision.retained {
-          kept.text == text and permits_uses(corpus, edition, text.work, kept.licenses)
-        }
-      }
-    }
-  }
-
-  if decide(corpus, edition, document) returns decision {
-    removals = decision.verdict.removals()
-    if decision.verdict is not :exclude(_) and is_left_in(corpus, document, removals, route) {
-      what_is_left_is_retained(
-        Clearance { corpus, edition },
-        document,
-        decision.retained,
-        removals,
-        route,
-      )
-      prove every kept in decision.retained {
-        has_known_terms(corpus, kept.text.work)
-          and permits_uses(corpus, edition, kept.text.work, kept.licenses)
-      }
     }
   }
 }
@@ -207,25 +159,6 @@ pub proof fn the_catalog_is_obeyed(
         }
       }
     }
-  }
-}
-
-// `the_catalog_is_obeyed` is about the same routes as `nothing_forbidden_is_published`, and says at
-// least as much of each text on them. Every corpus is read from a catalog.
-pub proof fn obeying_covers_forbidden(
-  given: Catalog,
-  rules: Clearance,
-  document: Str,
-  removals: [Removal],
-  route: [Version],
-  kept: Retained,
-) {
-  require rules.corpus.is_read_from(given)
-  claim is_left_in(rules.corpus, document, removals, route)
-    == is_listed_route(given, document, removals, route)
-  claim if catalog_allows(given, rules.edition, kept) {
-    has_known_terms(rules.corpus, kept.text.work)
-      and permits_uses(rules.corpus, rules.edition, kept.text.work, kept.licenses)
   }
 }
 
