@@ -1,80 +1,28 @@
-// Compares reviews of small generated corpora with a slow, plain model, which calls none of the
-// library's code. Requests are tried out by granting them.
-import ./admission { Decision, Removal, decide }
+// A slow, plain model of a review, which uses the library's types and calls none of its code.
+// Requests are tried out by granting them. The tests that use it are in compared.tests.
+import ./admission { Decision, Removal }
 import ./catalog { Answer, Catalog, Edition, Entry, Excerpt, License, Outcome }
 import ./clearance { Gap }
 import ./contents { Version }
-import ./corpus { Corpus }
-import ./generated { any_catalog, leaning_on_grants, without_license }
 import ./requests { Ask, Request }
 import ./review { Petition }
-import ./samples { academic, catalog_of, open }
+import ./samples
 import ./survey { Reason, Retained }
 
-table Id   | source: Str {
-  a        | "Ann"
-  b        | "Bo"
-  c        | "Bo"
-  d        | "Di"
-  unlisted | ""
-}
-
-// Each work's terms are alternatives, each of which combines some licenses.
-table Offer      | alternatives: Str {
-  by             | "BY"
-  zero           | "ZERO"
-  share_alike    | "SA"
-  noncommercial  | "NC"
-  no_derivatives | "ND"
-  uncut          | "UNCUT"
-  nd_or_zero     | "ND OR ZERO"
-  nc_or_nd       | "NC OR ND"
-  combined       | "ZERO AND UNCUT"
-  mixed          | "SA AND NC OR CLOSED OR ND AND SA"
-  partly_unknown | "BY OR Mystery"
-  unstated       | ""
-}
-
-data Sketch { offer: Offer, translates: Id?, quotes: [Id?; 2] }
-
-fn catalog_from(sketches: [Sketch; 4]) -> Catalog {
-  var entries = List<Entry>()
-  for at, sketch in sketches {
-    id = Id.all[at]
-    entries.push(Entry {
-      id: id.name,
-      source: id.source,
-      terms: sketch.offer.alternatives,
-      // A catalog with a circle of translations is refused, so a work only translates a later one.
-      translation_of: if sketch.translates is some(original) and Int(original) > at {
-        original.name
-      } else {
-        none
-      },
-      excerpts: [0, 1].filter_map(n => Excerpt {
-        passage: "p{n}",
-        from: (try sketch.quotes[n]).name,
-      }),
-    })
-  }
-
-  catalog_of(entries)
-}
-
 // A work's id, and whether it's translated.
-type Part = (Text, Bool)
+pub type Part = (Text, Bool)
 
-data Model { given: Catalog, edition: Edition }
+pub data Model { given: Catalog, edition: Edition }
 
 fn Model.entry(self, part: Part) -> Entry? {
   (@given.documents + @given.other_works).first_where(entry => entry.id == part.0)
 }
 
-fn Model.license(self, name: Str) -> License? {
+pub fn Model.license(self, name: Str) -> License? {
   @given.licenses.first_where(license => license.name == name)
 }
 
-fn words_of(terms: Str) -> List<Text> {
+pub fn words_of(terms: Str) -> List<Text> {
   terms.replace("(", "( ").replace(")", " )").words().map(word => "{word}")
 }
 
@@ -105,7 +53,7 @@ fn outside_parentheses(words: [Text], wanted: Str) -> Int? {
 }
 
 // Returns none if the terms are unknown.
-fn Model.options(self, part: Part) -> List<List<Text>>? {
+pub fn Model.options(self, part: Part) -> List<List<Text>>? {
   words = words_of(try (try @entry(part)).terms)
   if words.is_empty() { return none }
   options = options_in(words)
@@ -113,7 +61,7 @@ fn Model.options(self, part: Part) -> List<List<Text>>? {
 }
 
 // The answers about a part's work that apply in this edition.
-fn Model.answers(self, part: Part, outcome: Outcome) -> List<Answer> {
+pub fn Model.answers(self, part: Part, outcome: Outcome) -> List<Answer> {
   @given.answers.filter(answer => {
     editions = answer.editions else [@edition.name]
     answer.work == part.0 and answer.outcome == outcome and editions.has(@edition.name)
@@ -133,16 +81,16 @@ fn Model.lacks(self, name: Str, part: Part, is_cut: Bool) -> List<Text> {
   )
 }
 
-fn points(license: Str, permissions: [Text], waivers: [Text]) -> List<Text> {
+pub fn points(license: Str, permissions: [Text], waivers: [Text]) -> List<Text> {
   permissions.map(word => "{license} permit {word}") + waivers.map(word => "{license} waive {word}")
 }
 
-fn points_of(answer: Answer) -> List<Text> {
+pub fn points_of(answer: Answer) -> List<Text> {
   points(answer.license, answer.permissions, answer.waivers)
 }
 
 // The permissions and waivers that it would still take.
-fn Model.missing(self, name: Str, part: Part, is_cut: Bool) -> List<Text> {
+pub fn Model.missing(self, name: Str, part: Part, is_cut: Bool) -> List<Text> {
   granted = @answers(part, :granted).flat_map(points_of)
   @lacks(name, part, is_cut).filter(point => not granted.has(point))
 }
@@ -157,7 +105,7 @@ fn Model.choice(self, part: Part, is_cut: Bool) -> List<Text>? {
 }
 
 // `around` has the parts that we're already inside, so that mutual quotation comes to an end.
-fn Model.is_whole(self, part: Part, around: [Part] = []) -> Bool {
+pub fn Model.is_whole(self, part: Part, around: [Part] = []) -> Bool {
   if around.has(part) { return true }
   @choice(part, is_cut: false) is not none
     and @inside(part).all(inner => @is_whole(inner, around + [part]))
@@ -218,7 +166,7 @@ fn Model.kept(self, root: Part) -> List<Part> {
   kept.keys()
 }
 
-fn version(part: Part) -> Version { Version { work: part.0, is_translated: part.1 } }
+pub fn version(part: Part) -> Version { Version { work: part.0, is_translated: part.1 } }
 fn spelling(source: Str) -> Text { source.words().list().join(" ") }
 
 // The grants that a published text relies on.
@@ -227,7 +175,7 @@ fn Model.grants(self, part: Part, is_cut: Bool, licenses: [Text]) -> List<Answer
   @answers(part, :granted).filter(answer => points_of(answer).any(point => lacking.has(point)))
 }
 
-fn Model.attributions(self, retained: [Retained]) -> List<Text> {
+pub fn Model.attributions(self, retained: [Retained]) -> List<Text> {
   var sources = List<Text>(), relied_on = List<(Text, Answer)>()
   for kept in retained {
     part: Part = (kept.text.work, kept.text.is_translated)
@@ -253,7 +201,7 @@ fn Model.attributions(self, retained: [Retained]) -> List<Text> {
 }
 
 // All of a decision but its requests.
-fn Model.decision(self, document: Str) -> Decision {
+pub fn Model.decision(self, document: Str) -> Decision {
   root: Part = (document, false)
   var retained = List<Retained>(), removals = List<Removal>()
   for part in @kept(root) {
@@ -293,7 +241,7 @@ fn Model.decision(self, document: Str) -> Decision {
 
 // Grants each of the documents' requests by itself, and sees who then has something that they asked
 // for. Two requests are one if granting them comes to the same. A tie keeps their order.
-fn Model.petitions(self, decisions: [Decision]) -> List<Petition> {
+pub fn Model.petitions(self, decisions: [Decision]) -> List<Petition> {
   var outcomes = List<Catalog>(), petitions = List<Petition>()
   for request in decisions.flat_map(decision => decision.requests) {
     granted = @granting([request])
@@ -315,41 +263,8 @@ fn Model.petitions(self, decisions: [Decision]) -> List<Petition> {
   ranked
 }
 
-fn expect_review(model: Model) {
-  reviewed = review.of_edition(Corpus(model.given), model.edition)
-  decisions = model.given.documents.map(entry => model.decision(entry.id))
-  expect reviewed.edition == model.edition.name
-  expect reviewed.decisions.map(decision => Decision { ..decision, requests: [] }) == decisions
-  expect reviewed.attributions
-    == model.attributions(decisions.flat_map(decision => decision.retained))
-  expect reviewed.requests == model.petitions(reviewed.decisions)
-}
-
-test "a review matches the model" (sketches: [Sketch; 4], is_open: Bool) {
-  edition = if is_open { open } else { academic }
-  expect_review(Model { given: catalog_from(sketches), edition })
-}
-
-test "a review matches the model, whatever the table and the terms" (seed: u64) {
-  given = any_catalog(seed, each(0..20))
-  for edition in given.editions { expect_review(Model { given, edition }) }
-}
-
-test "a review matches the model when many texts owe acknowledgments" (seed: u64) {
-  given = leaning_on_grants(any_catalog(seed, each(0..10)))
-  for edition in given.editions { expect_review(Model { given, edition }) }
-}
-
-test "requests for the same permissions in another order are one request" {
-  documents = [samples.work("a", "BY", translates: "c"), samples.work("b", "BY", ["c"])]
-  others = [samples.work("c", "ND", ["lost"]), samples.untraceable(samples.work("lost", ""))]
-  given = Catalog { ..catalog_of(documents, others), to_cut: ["cut", "translate"] }
-  expect review.of_edition(Corpus(given), open).requests.map(each => each.documents) == [["a", "b"]]
-  expect_review(Model { given, edition: open })
-}
-
 // Splits each request into requests for a single permission or waiver.
-fn smallest_pieces(requests: [Request]) -> List<Request> {
+pub fn smallest_pieces(requests: [Request]) -> List<Request> {
   requests.flat_map(request => {
     :exception(gap) = request.ask else return [request]
     gaps = gap.missing_permissions.map(word => Gap {
@@ -370,7 +285,7 @@ fn smallest_pieces(requests: [Request]) -> List<Request> {
 // Gives each work a private copy of the licenses that it names, and amends those as requested.
 // A new row in the table is for every work. Whatever was unknown turns out to allow everything, and
 // nothing else changes.
-fn Model.granting(self, requests: [Request]) -> Model {
+pub fn Model.granting(self, requests: [Request]) -> Model {
   everything = @edition.uses + @given.to_translate + @given.to_cut
   free = License { name: "FREE", permits: everything, needs_attribution: false }
 
@@ -424,12 +339,12 @@ fn Model.gives(self, request: Request) -> Bool {
 }
 
 // The parts that are published, and whether each is whole.
-fn Model.outcome(self, document: Str) -> List<(Part, Bool)> {
+pub fn Model.outcome(self, document: Str) -> List<(Part, Bool)> {
   @kept((document, false)).map(part => (part, @is_whole(part)))
 }
 
 // Whether a request for a single permission or waiver, or for something unknown, may be made.
-fn Model.may_request(self, piece: Request) -> Bool {
+pub fn Model.may_request(self, piece: Request) -> Bool {
   if @entry((piece.work, false)) is some(entry) and entry.untraceable { return false }
   :exception(gap) = piece.ask else return true
   refused = @answers((piece.work, false), :refused).flat_map(points_of)
@@ -470,7 +385,7 @@ fn Model.all_requests(self) -> List<Request> {
 
 // A row in the table helps every work, but it can only be requested for one that would be kept. So
 // this tries each set of rows, and takes the largest that can all be requested.
-fn Model.best_outcome(self, document: Str) -> List<(Part, Bool)> {
+pub fn Model.best_outcome(self, document: Str) -> List<(Part, Bool)> {
   all = @all_requests()
   var choices: List<List<Ask>> = [[]]
   for row in Set.of(all.map(each => each.ask).filter(ask => ask is :license_entry(_))) {
@@ -486,81 +401,4 @@ fn Model.best_outcome(self, document: Str) -> List<(Part, Bool)> {
   }
 
   panic("it can do without any rows")
-}
-
-fn expect_requests(model: Model, document: Str) {
-  pieces = smallest_pieces(decide(Corpus(model.given), model.edition, document).requests)
-  expect pieces.all(piece => model.may_request(piece))
-
-  best = model.best_outcome(document)
-  granted = model.granting(pieces)
-  expect granted.outcome(document) == best
-  after = decide(Corpus(granted.given), model.edition, document)
-  expect after.retained.map(kept => (kept.text, not kept.is_cut))
-    == best.map(((part, is_whole)) => (version(part), is_whole))
-  expect after.requests == []
-  if model.given.answers.all(answer => answer.outcome is :granted)
-      and not granted.given.documents.any(entry => entry.untraceable) {
-    expect granted.is_whole((document, false)) and after.verdict == :admit
-  }
-
-  for at, piece in pieces {
-    // A row can't be withheld from one work and not from another.
-    others = (pieces[..at] + pieces[at + 1..]).filter(
-      other => other.work == piece.work
-        or other.ask is not :license_entry(_)
-        or other.ask != piece.ask
-    )
-    expect model.granting(others).outcome(document) != best
-  }
-}
-
-test "a document's requests are enough, and each is needed" (sketches: [Sketch; 4], is_open: Bool) {
-  edition = if is_open { open } else { academic }
-  expect_requests(Model { given: catalog_from(sketches), edition }, "a")
-}
-
-test "requests are enough and needed, whatever the table and the terms" (seed: u64) {
-  given = any_catalog(seed, each(0..20))
-  for entry in given.documents {
-    expect_requests(Model { given, edition: given.editions[0] }, entry.id)
-  }
-}
-
-test "requests are enough and needed when works share a missing license" (seed: u64) {
-  given = without_license(any_catalog(seed, each(0..10)), "K")
-  for entry in given.documents {
-    expect_requests(Model { given, edition: given.editions[0] }, entry.id)
-  }
-}
-
-// Each OR is weighed by itself, which is only sure to be best if no license is named twice.
-test "a work's requests ask for as little as any of its options would" (seed: u64) {
-  given = any_catalog(seed, each(0..20))
-  model = Model { given, edition: given.editions[0] }
-  for entry in given.documents {
-    names = words_of(entry.terms else "").filter(word => model.license(word) is not none)
-    if Set.of(names).size < names.size { continue }
-
-    root: Part = (entry.id, false)
-    options = model.options(root) else continue
-    alone = Corpus(Catalog {
-      ..given,
-      documents: [Entry { ..entry, translation_of: none, excerpts: [] }],
-      other_works: [],
-      answers: given.answers.filter(answer => answer.work == entry.id),
-    })
-
-    refused = model.answers(root, :refused).flat_map(points_of)
-    least = options
-      .map(option => option.flat_map(name => model.missing(name, root, false)))
-      .filter(missing => not missing.any(point => refused.has(point)))
-      .min_by(missing => missing.size)
-    asked = decide(alone, model.edition, entry.id).requests.flat_map(request => {
-      :exception(gap) = request.ask else panic("the terms are known")
-      points(gap.license, gap.missing_permissions, gap.unmet_obligations)
-    })
-
-    expect asked == if entry.untraceable { [] } else { least else [] }
-  }
 }
