@@ -1,6 +1,6 @@
 import ./catalog { Answer, Catalog, Edition, Entry }
 import ./corpus { Corpus }
-import ./generated { any_catalog, leaning_on_grants }
+import ./generated { any_catalog }
 import ./review { Review }
 import ./samples { academic, acknowledged, answered, grant, may_sell, only_in, open, work }
 
@@ -62,8 +62,7 @@ fn all_but_attributions(given: Catalog) -> Review {
 }
 
 test "acknowledgments change nothing but the attribution lists" (seed: u64) {
-  drawn = any_catalog(seed, each(0..5))
-  given = each(drawn, leaning_on_grants(drawn))
+  given = any_catalog(seed, each(0..5), each(:ordinary, :leaning_on_grants))
   answers = given.answers.map(answer => Answer { ..answer, acknowledgment: none })
   expect all_but_attributions(given) == all_but_attributions(Catalog { ..given, answers })
 }

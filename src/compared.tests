@@ -2,7 +2,7 @@
 import ./admission { Decision, decide }
 import ./catalog { Catalog, Entry }
 import ./corpus { Corpus }
-import ./generated { any_catalog, leaning_on_grants, without_license }
+import ./generated { any_catalog }
 import ./model { Model, Part, points, points_of, smallest_pieces, version, words_of }
 import ./review
 import ./samples { academic, catalog_of, open }
@@ -29,7 +29,7 @@ test "a review matches the model, whatever the table and the terms" (seed: u64) 
 }
 
 test "a review matches the model when many texts owe acknowledgments" (seed: u64) {
-  given = leaning_on_grants(any_catalog(seed, each(0..10)))
+  given = any_catalog(seed, each(0..10), :leaning_on_grants)
   for edition in given.editions { expect_review(Model { given, edition }) }
 }
 
@@ -81,7 +81,7 @@ test "requests are enough and needed, whatever the table and the terms" (seed: u
 }
 
 test "requests are enough and needed when works share a missing license" (seed: u64) {
-  given = without_license(any_catalog(seed, each(0..10)), "K")
+  given = any_catalog(seed, each(0..10), :missing_a_license)
   for entry in given.documents {
     expect_requests(Model { given, edition: given.editions[0] }, entry.id)
   }

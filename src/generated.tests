@@ -14,106 +14,105 @@ const sources: List<Text> = ["Ann", "Bo Lee", " Bo  Lee", "Cy", "Di", "Ed"]
 const edition_names: List<Text> = ["first", "second"]
 const refs: List<Text> = ["R1", "R2", "R3", "R4"]
 const acknowledgments: List<Text> = ["with thanks", " with  thanks", "by consent", "for Flo"]
+const between_words = ascii_set(" ()")
+
+// Some things are too rare in an ordinary catalog for a test to count on meeting them.
+pub type Kind =
+  | ordinary
+  | missing_a_license  // K isn't in the table, so works often share a missing license
+  | leaning_on_grants  // licenses permit little, every answer is a yes, and documents share sources
 
 // Each seed gives many catalogs, so a test can try more of them than it's given seeds.
-pub fn any_catalog(seed: u64, number: Int) -> Catalog {
+pub fn any_catalog(seed: u64, number: Int, kind: Kind = :ordinary) -> Catalog {
   var rng = random.stream(seed, number)
   var entries = List<Entry>()
   for at in 0..ids.size { entries.push(any_entry(edit rng, at)) }
   rng.shuffle(edit entries)
+  has_asked = rng.chance(0.7)
+  for edit entry in entries { entry.untraceable = has_asked and rng.chance(0.15) }
 
-  var licenses = List<License>()
-  for name in license_names {
-    licenses.push(License {
-      name,
-      permits: some_of(edit rng, permissions, 0.8),
-      needs_attribution: rng.chance(0.7),
-      obligations: some_of(edit rng, obligations, 0.15),
-    })
-  }
-
-  var editions = List<Edition>()
-  for name in edition_names {
-    editions.push(Edition {
-      name,
-      uses: [one_of(edit rng, permissions)] + some_of(edit rng, permissions, 0.15),
-      accepts: some_of(edit rng, obligations, 0.5),
-    })
-  }
-
-  var answers = List<Answer>()
-  if rng.chance(0.7) {
-    for _ in 0..rng.below(30) {
-      answer = any_answer(edit rng, entries) else continue
-      if not answers.any(other => contradict(answer, other)) { answers.push(answer) }
-    }
-
-    for edit entry in entries { entry.untraceable = rng.chance(0.15) }
-  }
-
-  for edit answer in answers {
-    if answer.outcome is :granted and rng.chance(0.7) {
-      answer.acknowledgment = one_of(edit rng, acknowledgments)
-    }
-  }
-
-  without_unknown_words(Catalog {
-    licenses,
+  listed = license_names.filter(name => kind is not :missing_a_license or name != "K")
+  var given = Catalog {
+    licenses: listed.map(name => any_license(edit rng, name, kind)),
     to_translate: some_of(edit rng, permissions, 0.35),
     to_cut: some_of(edit rng, permissions, 0.35),
-    editions,
+    editions: edition_names.map(name => any_edition(edit rng, name)),
     documents: entries[..4],
     other_works: entries[4..],
-    answers: with_separate_refs(answers),
-  })
-}
-
-// An answer may only use words that the rest of its catalog has.
-fn without_unknown_words(given: Catalog) -> Catalog {
-  var answers = given.answers
-  for edit answer in answers {
-    answer.permissions.retain(word => {
-      given.licenses.any(license => license.permits.has(word))
-        or given.editions.any(edition => edition.uses.has(word))
-        or (given.to_translate + given.to_cut).has(word)
-    })
-
-    answer.waivers.retain(word => given.licenses.any(license => license.obligations.has(word)))
   }
 
-  answers.retain(answer => answer.permissions.size + answer.waivers.size > 0)
-  Catalog { ..given, answers }
+  if kind is :leaning_on_grants {
+    for at, edit entry in given.documents { entry.source = sources[at % 2] }
+  }
+
+  for _ in 0..if has_asked { rng.below(30) } else { 0 } {
+    if any_answer(edit rng, given, kind) is some(answer) { given.answers.push(answer) }
+  }
+
+  given
 }
 
-// A part of a letter that needs no acknowledgment takes a ref of its own, as README.md says.
-fn with_separate_refs(answers: [Answer]) -> List<Answer> {
-  answers.map(answer => {
-    is_bare = answer.outcome is :granted and answer.acknowledgment is none
-    is_letter_thanked = answers.any(other => {
-      (other.ref, other.work) == (answer.ref, answer.work) and other.acknowledgment is not none
-    })
-
-    if is_bare and is_letter_thanked { Answer { ..answer, ref: "{answer.ref}b" } } else { answer }
-  })
+fn any_license(edit rng: Rng, name: Str, kind: Kind) -> License {
+  permits = some_of(edit rng, permissions, 0.8)
+  License {
+    name,
+    permits: if kind is :leaning_on_grants { permits.first_items(1) } else { permits },
+    needs_attribution: rng.chance(0.7),
+    obligations: some_of(edit rng, obligations, 0.15),
+  }
 }
 
-// Returns none if what it draws would make the catalog invalid.
-fn any_answer(edit rng: Rng, entries: [Entry]) -> Answer? {
+fn any_edition(edit rng: Rng, name: Str) -> Edition {
+  Edition {
+    name,
+    uses: [one_of(edit rng, permissions)] + some_of(edit rng, permissions, 0.15),
+    accepts: some_of(edit rng, obligations, 0.5),
+  }
+}
+
+// Returns an answer that the catalog can take, or none if what it draws would make that invalid.
+fn any_answer(edit rng: Rng, given: Catalog, kind: Kind) -> Answer? {
+  entries = given.documents + given.other_works
   entry = entries[rng.below(entries.size)]
-  terms = try entry.terms
-  named = license_names.filter(name => terms.replace("AND", "").contains(name))
+  words = (try entry.terms).split_in(between_words).list()
+  named = given.licenses.map(license => license.name).filter(name => words.has(name))
   if named.is_empty() { return none }
-  answer = Answer {
+
+  var answer = Answer {
     ref: one_of(edit rng, refs),
     work: entry.id,
     license: one_of(edit rng, named),
-    outcome: if rng.chance(0.4) { :granted } else { :refused },
-    permissions: some_of(edit rng, permissions, 0.4),
-    waivers: some_of(edit rng, obligations, 0.3),
+    outcome: if kind is :leaning_on_grants or rng.chance(0.4) { :granted } else { :refused },
+    permissions: some_of(edit rng, permissions_in(given), 0.4),
+    waivers: some_of(edit rng, obligations_in(given), 0.3),
     editions: if rng.chance(0.3) { [one_of(edit rng, edition_names)] } else { none },
   }
 
-  if answer.permissions.is_empty() and answer.waivers.is_empty() { none } else { answer }
+  if answer.permissions.is_empty() and answer.waivers.is_empty() { return none }
+  if given.answers.any(other => contradict(answer, other)) { return none }
+  if answer.outcome is :refused { return answer }
+
+  // A letter's first grant about a work settles whether they all have an acknowledgment.
+  first = given.answers.first_where(other => {
+    (other.ref, other.work, other.outcome) == (answer.ref, answer.work, answer.outcome)
+  })
+
+  chance = if kind is :leaning_on_grants { 0.9 } else { 0.7 }
+  is_acknowledged = first.map(grant => grant.acknowledgment is not none) else rng.chance(chance)
+  if is_acknowledged { answer.acknowledgment = one_of(edit rng, acknowledgments) }
+  answer
+}
+
+fn permissions_in(given: Catalog) -> List<Text> {
+  permissions.filter(word => {
+    given.licenses.any(license => license.permits.has(word))
+      or given.editions.any(edition => edition.uses.has(word))
+      or (given.to_translate + given.to_cut).has(word)
+  })
+}
+
+fn obligations_in(given: Catalog) -> List<Text> {
+  obligations.filter(word => given.licenses.any(license => license.obligations.has(word)))
 }
 
 fn contradict(one: Answer, other: Answer) -> Bool {
@@ -163,37 +162,6 @@ fn one_of(edit rng: Rng, words: [Text]) -> Text { words[rng.below(words.size)] }
 
 fn some_of(edit rng: Rng, words: [Text], chance: F64) -> List<Text> {
   words.filter(_ => rng.chance(chance))
-}
-
-// The same catalog, with a row left out of its table, so that works often share a missing license.
-pub fn without_license(given: Catalog, name: Str) -> Catalog {
-  without_unknown_words(Catalog {
-    ..given,
-    licenses: given.licenses.filter(license => license.name != name),
-    answers: given.answers.filter(answer => answer.license != name),
-  })
-}
-
-// The same catalog, with less in its table, every answer a yes and two sources for its documents,
-// so that a source's texts often owe different acknowledgments.
-pub fn leaning_on_grants(given: Catalog) -> Catalog {
-  var answers = given.answers
-  for at, edit answer in answers {
-    if answer.outcome is :granted { continue }
-    answer.outcome = :granted
-    answer.acknowledgment = acknowledgments[at % acknowledgments.size]
-  }
-
-  licenses =
-    given.licenses.map(license => License { ..license, permits: license.permits.first_items(1) })
-  var documents = given.documents
-  for at, edit entry in documents { entry.source = sources[at % 2] }
-  without_unknown_words(Catalog {
-    ..given,
-    licenses,
-    documents,
-    answers: with_separate_refs(answers),
-  })
 }
 
 // Bits of a report, and what else could make a name hard to pick out of a line.
@@ -297,7 +265,7 @@ test "grants are often relied on, and refusals often change the requests" {
 test "acknowledgments are often owed, and an edition often has to merge a source's credits" {
   var acknowledging = 0, merging = 0
   for number in 0..500 {
-    corpus = Corpus(leaning_on_grants(any_catalog(1, number)))
+    corpus = Corpus(any_catalog(1, number, :leaning_on_grants))
     reviewed = review.of_edition(corpus, corpus.editions[0])
     if reviewed.attributions.any(line => line.contains("(")) { acknowledging += 1 }
     lines = reviewed.decisions.flat_map(decision => decision.attributions)
