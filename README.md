@@ -1,27 +1,90 @@
 # Corpus License Admission
 
-A library, with a small command, that decides which texts may enter each edition of a research
-corpus. For each document it says **admit**, **admit with named passages removed** or **exclude**,
-and gives the licenses that it chose, the attribution list and the permissions worth requesting.
+Curators of a research corpus often publish it in several editions, such as an open one and an academic
+one. Each text has its own license terms, and may quote or translate others that have theirs. This
+library, and its small command, work out which texts may enter each edition. For each document the
+verdict is **admit**, **admit with named passages removed** or **exclude**. You also get the list of
+sources to credit, and the permissions that are worth requesting.
 
-    stet build
-    tmp/main demo/catalog.json                  # every edition, as in demo/report.txt
-    tmp/main demo/catalog.json --edition open   # just one
-    tmp/main - --json < demo/catalog.json       # one line of JSON for each edition
+## An example
 
-It exits with 0 whatever the verdicts are, with 1 for an invalid catalog, with 2 for wrong arguments
-or a file that it can't read, and with 3 if output was lost.
+You describe your licenses, editions and texts in a JSON file, the *catalog*. This one is
+demo/small.json. Its only edition needs the right to share and to sell every text.
 
-To call it from your own Stet project, run `stet add DIR corpus/admit` there, where DIR is this folder,
-and write `import corpus/admit`. Check a catalog with `admit.Corpus(catalog)`. Then use
+```json
+{
+  "licenses": [
+    {"name": "CC-BY", "permits": ["share", "sell", "adapt"], "needs_attribution": true},
+    {"name": "CC-BY-NC", "permits": ["share", "adapt"], "needs_attribution": true}
+  ],
+  "to_translate": ["adapt"],
+  "to_cut": ["adapt"],
+  "editions": [{"name": "open", "uses": ["share", "sell"]}],
+  "documents": [
+    {"id": "tale", "source": "Mara Ilves", "terms": "CC-BY-NC OR CC-BY"},
+    {"id": "essay", "source": "Tom Okafor", "terms": "CC-BY",
+     "excerpts": [{"passage": "epigraph", "from": "poem"}]},
+    {"id": "pamphlet", "source": "Anonymous"}
+  ],
+  "other_works": [{"id": "poem", "source": "Li Wen", "terms": "CC-BY-NC"}]
+}
+```
+
+Build the command, and give it the catalog:
+
+```sh
+stet build
+tmp/main demo/small.json
+```
+
+It prints this report:
+
+```text
+Edition: open
+
+Documents:
+  tale: admit
+    use tale under CC-BY
+  essay: admit with 1 passage removed
+    remove "epigraph" from essay, since poem has no terms that suit this edition
+    use essay under CC-BY
+  pamphlet: exclude, since pamphlet has unknown terms
+
+Attribution:
+  Mara Ilves
+  Tom Okafor
+
+Worth requesting:
+  poem (Li Wen): ask to permit sell, as an exception to CC-BY-NC
+    for essay
+  pamphlet (Anonymous): find out its terms
+    for pamphlet
+```
+
+The tale offers two licenses, and only the second permits selling, so that one is chosen. The essay
+quotes a poem that may not be sold. Its own license permits cutting it, so it's admitted without that
+passage, and the poet isn't credited. The pamphlet states no terms, so it's excluded. The last list says
+what to ask for, so that the essay and the pamphlet could be admitted whole.
+
+## Running it
+
+The command reviews every edition, unless you name one with `--edition open`. With `--json`, it prints
+one line of JSON for each edition. Give `-` in place of a file to read the catalog from standard input.
+demo/catalog.json is a larger catalog to start from, and demo/report.txt is its report.
+
+The command exits with 0 whatever the verdicts are, with 1 for an invalid catalog, with 2 for wrong
+arguments or a file that it can't read, and with 3 if output was lost.
+
+To call the library from your own Stet project, run `stet add DIR corpus/admit` there, where DIR is this
+folder, and write `import corpus/admit`. Check a catalog with `admit.Corpus(catalog)`. Then use
 `admit.decide(corpus, edition, id)` for one document, or `admit.review_edition(corpus, edition)` for
 all of them. admit.stet has all that you can call, and demo/decide.stet is a whole example. The library
 does no input or output.
 
 ## The catalog
 
-demo/catalog.json is one to start from. Permissions and obligations are your own words, and none has
-a built-in meaning. Fields in brackets are optional.
+Permissions and obligations are your own words, and none has a built-in meaning. Fields in brackets are
+optional.
 
 | Field | What it holds |
 |-|-|
@@ -33,56 +96,91 @@ a built-in meaning. Fields in brackets are optional.
 | [`other_works`] | Works that are only quoted or translated, in the same form |
 | [`answers`] | What owners have said. For each: your `ref` for the letter, the `work`, the `license`, an `outcome` of `granted` or `refused`, the [`permissions`] and [`waivers`] that it's about, the [`editions`] where it applies, if not in all, and a grant's [`acknowledgment`] |
 
-- **Terms** are license names joined by `AND` and `OR`, with parentheses, as in
-  `CC-BY OR (Archive AND CC0)`. `AND` binds tighter. The first alternative that suits the edition is
-  chosen, so write them in the order that you prefer.
-- **Terms are unknown** if they're missing or blank, if they name any license that isn't in the table,
-  or if the work isn't listed at all. Terms that are just the word `unknown`, in any case and with any
-  spaces around it, count as blank, even if the table has a license of that name. Within longer terms,
-  even `(unknown)`, it's a license's name, and no other word is special. So don't add a row for a word
-  such as `TBD`, though a request may suggest it.
-- **A translation** needs its own terms and its original's. If the original can't be published, nor
-  can the translation. A catalog can't say whether a quotation was translated, so every excerpt that's
-  listed on a translation or its original counts as in translation, with all that it holds. If a
-  quotation wasn't translated, list it on a work that holds both it and the translation as excerpts.
-- **A passage** that can't be published is removed. If the text around it may not be cut, that text
-  goes too, and so on out to the document. A passage is named by the text that quotes it, and has to be
-  removed wherever the document holds that text. A work as written and the same work in translation
-  are two texts, so remove it only from the one that's named.
-- **A grant** amends one license for one work, as written and in translation. It doesn't reach the
-  work's original or what it quotes. Grants add up, and count when an alternative is chosen. A text's
-  line names each grant that supplies something which it needs and its license lacks, as in
-  `use poem under CC-BY-NC by grant L-1`. The JSON has those refs in `grants`.
-- **An acknowledgment** follows the source in the attribution list of each document and edition that
-  relies on its grant, as in `Li Wen (by kind permission of Harbor Press)`, even if the licenses need no
-  attribution. A source is still named once. All that its retained texts owe share the parentheses,
-  joined by `; `, in the order that the grants are listed and without repeats. Their spelling is tidied
-  and compared as a source's is. If one of a letter's grants about a work has an acknowledgment, they
-  all need one, though the words may differ. Use a separate ref for a part of a letter that needs no
-  acknowledgment.
-- **A refusal, or an untraceable owner,** changes no verdict. What was refused isn't requested again,
-  and nothing is requested about an untraceable work.
-- **A document's requests** would together give it its best outcome: the one it would get if all that
-  may still be requested were granted, and any unknown terms that may be asked about turned out to
-  suit. If passages would still go, that can include permission to cut. If it would still be excluded,
-  or would gain nothing, it has no requests. An edition's list puts those that help the most documents
-  first.
-- **An answer makes the catalog invalid** if its work or one of its editions isn't listed, its list of
-  editions is empty, its license isn't both in the table and in the work's terms, it has neither a
-  permission nor a waiver, its acknowledgment is blank, it's a refusal with an acknowledgment, or it
-  grants what another refuses in the same edition. So does a grant with no acknowledgment, if another
-  grant with the same ref and work has one. test/answers/ has catalogs with answers, and their reports.
-- **An answer's words have to be the catalog's,** or the catalog is invalid. Each permission has to be
-  in a license's `permits`, a listed edition's `uses`, `to_translate` or `to_cut`, and each waiver in a
-  license's `obligations`. A permission that's used only by an edition that a caller passes doesn't
-  count.
+## How a document is decided
+
+A license *suits* an edition if it permits all of the edition's uses, and has only obligations that the
+edition accepts. For a text that's translated or cut, it also has to permit all of `to_translate` or
+`to_cut`. The texts that an edition keeps are said to be *retained*.
+
+**Terms** are license names joined by `AND` and `OR`, with parentheses, as in
+`CC-BY OR (Archive AND CC0)`. `AND` binds tighter. The first alternative that suits the edition is
+chosen, so write them in the order that you prefer.
+
+**A text with unknown terms** is never admitted. Terms are unknown if they're missing or blank, or if
+the work isn't listed at all. They're also unknown if they name any license that isn't in the table, as
+`CC-BY OR Mystery` does. Terms that are just the word `unknown`, in any case and with any spaces around
+it, count as blank, even if the table has a license of that name. Within longer terms, even `(unknown)`,
+it's a license's name, and no other word is special. So don't add a row for a word such as `TBD`, though
+a request may suggest it.
+
+**A translation** needs both its own terms and its original's to suit. If the original can't be
+published, nor can the translation. A catalog can't say whether a quotation was translated, so every
+excerpt that's listed on a translation or its original counts as in translation, with all that it holds.
+If a quotation wasn't translated, list it on a work that holds both it and the translation as excerpts.
+
+**A passage** that can't be published is removed. If the text around it may not be cut, that text goes
+too, and so on out to the document. A passage is named by the text that quotes it, and has to be removed
+wherever the document holds that text. A work as written and the same work in translation are two texts,
+which are judged separately, so remove the passage only from the one that's named.
+
+**The attribution list** names the source of each retained text whose chosen licenses need attribution.
+It names each source once. The report prints the edition's list, and the JSON has each document's too.
+
+**Requests** say what would let a document keep more. A request may be to ask an owner for an exception
+to a license, to find out a work's terms, or to add a work or a license to the catalog. Together, a
+document's requests would give it its *best outcome*. That's the one it would get if all that may still
+be requested were granted, and any unknown terms that may be asked about turned out to suit. If passages
+would still go, the requests can include permission to cut. If the document would still be excluded, or
+would gain nothing, it has no requests. An edition's list puts those that help the most documents first.
+
+## Recording what owners say
+
+When an owner replies, add the reply to the catalog's `answers`, and run the command again. In the
+example, this answer would let the essay in whole:
+
+    "answers": [
+      {"ref": "L-1", "work": "poem", "license": "CC-BY-NC", "outcome": "granted",
+       "permissions": ["sell"], "acknowledgment": "by kind permission of Harbor Press"}
+    ]
+
+**A grant** amends one license for one work, as written and in translation. It doesn't reach the work's
+original or what it quotes. Grants add up, and count when an alternative is chosen. A text *relies on* a
+grant if that supplies something which the text needs and its chosen license lacks. The text's line then
+cites the grant, as in `use poem under CC-BY-NC by grant L-1`. The JSON has those refs in `grants`.
+
+**An acknowledgment** is the wording that an owner asks for in return. It follows the source in the
+attribution list of each document and edition that relies on its grant, as in
+`Li Wen (by kind permission of Harbor Press)`, even if the licenses need no attribution. A source is
+still named once. All the acknowledgments that its retained texts owe share the parentheses, joined by
+`; `, in the order that the grants are listed and without repeats. Their spelling is tidied and compared
+as a source's is, by the rules in NOTES.md. If one of a letter's grants about a work has an
+acknowledgment, they all need one, though the words may differ. Use a separate ref for a part of a
+letter that needs no acknowledgment.
+
+**A refusal** changes no verdict, but what was refused isn't requested again. If you've given up on
+finding an owner, mark the work as `untraceable`. That changes no verdict either, and nothing more is
+requested about the work.
+
+**An answer makes the catalog invalid** in any of these cases:
+- Its work or one of its editions isn't listed, or its list of editions is empty.
+- Its license isn't both in the table and in the work's terms.
+- It has neither a permission nor a waiver.
+- Its acknowledgment is blank, or it's a refusal with an acknowledgment.
+- It's a grant with no acknowledgment, and another grant with the same ref and work has one.
+- It grants what another answer refuses in the same edition.
+- It uses a word that the catalog doesn't. Each permission has to be in a license's `permits`, a listed
+  edition's `uses`, `to_translate` or `to_cut`, and each waiver in a license's `obligations`. A
+  permission that's used only by an edition that a caller passes doesn't count.
+
+test/cases/ has more catalogs with answers, and their reports.
 
 ## What's proved
 
-The proofs cover every catalog and edition, whenever the library returns an answer.
+Stet's prover has checked these statements for every catalog and edition, whenever the library returns
+a result. `stet prove` checks them again, and `stet test --scripts` runs the tests.
 
-- A corpus has exactly its catalog's licenses, editions, documents, works and answers, and each work has
-  its entry's source, terms, original and excerpts. So no listed excerpt or original goes unjudged.
+- A `Corpus` has exactly its catalog's licenses, editions, documents, works and answers, and each work
+  has its entry's source, terms, original and excerpts. So no listed excerpt or original goes unjudged.
 - No accepted answer names a permission or an obligation that the rest of the catalog never mentions.
   This is checked on every catalog, and it's proved that the check misses none.
 - A text with unknown terms is never admitted, whether as a document, a passage or an original,
@@ -149,11 +247,13 @@ The proofs cover every catalog and edition, whenever the library returns an answ
 - **Printing.** What the report's lines say, which document they're under, and that there are no
   others are tested, by reading generated reports back, with odd names too. The JSON, the command and
   calling the library from another project are only tested.
-- **That an answer always comes,** with no crash, is tested. A script runs 100,000 documents, and
-  translations and excerpts that are tens of thousands deep.
+- **Finishing.** It's only tested that a result always comes, with no crash. A script runs 100,000
+  documents, and translations and excerpts that are tens of thousands deep.
 
 That no name is blank, and that an edition has some uses, are checked at run time, as a catalog is read
 or built.
+
+## Speed and memory
 
 100,000 documents with two excerpts each take about a second and 250 MB for an edition. Each decision
 goes through all that its document holds, even what's removed, so the cost grows with the total of
