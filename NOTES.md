@@ -22,11 +22,6 @@ None.
 8. No accepted answer names a permission or an obligation that the rest of the catalog never mentions.
 
 ## Other rules
-- One license that isn't in the table makes all of a text's terms unknown, as in "CC-BY OR Mystery".
-- Licenses are only compared with the edition, and not with each other. To keep two share-alike
-  licenses apart, give each an obligation of its own, and have an edition accept just one.
-- An excerpt or a translation is taken to hold all of its work, with everything that it quotes, and a
-  translation translates those quotations too. If it holds less, list that part as a work of its own.
 - Ids, passage names, refs, license names, permissions and obligations match only if they're spelled
   exactly alike. Two that only look alike are accepted, and print alike.
 - Two sources are the same if they differ only in spacing, in how an accent is encoded, or in direction
@@ -46,19 +41,13 @@ None.
   `acknowledgment`.
 - An answer with no `editions` also applies in one that a caller passes and the catalog doesn't list.
 - Works may quote each other, or themselves.
-- A work that one document holds both as written and in translation is judged separately for each.
-- A source is credited if any retained text needs it, even if another of its texts was removed.
-- If a letter's grants about a work have different acknowledgments, a text carries only those of the
-  grants that it relies on.
 - A grant's acknowledgment counts even if it's blank, or the grant has another fault. So its letter's
   grants about that work are at fault too if they have none. One on a refusal doesn't count.
-- Two credits that read exactly alike are listed once, as when one source is "Li Wen (with thanks)" and
-  another is "Li Wen", with that acknowledgment.
 - A document's texts are listed nearest first, with an original before the excerpts beside it.
   Sources are listed in the order of the first texts that need them, and of the documents.
-- The reason for a refusal names the nearest of a text and its originals whose terms are unknown or
-  don't suit. Only if there's none does it name the nearest that may not be cut. It says if that text
-  is in translation, since the work may be fine as written.
+- The reason for an exclusion or a removal names the nearest of a text and its originals whose terms are
+  unknown or don't suit. Only if there's none does it name the nearest that may not be cut. It says if
+  that text is in translation, since the work may be fine as written.
 - Among the alternatives that need nothing refused, a request is for the one with the fewest permissions
   and waivers still to ask for. Each `OR` is weighed by itself, so for
   "(A OR D) AND (B OR D) AND (C OR D)" we may ask about A, B and C where D alone would do.
@@ -66,13 +55,12 @@ None.
 - A work with unknown terms gets a request to find them out. They may then turn out not to suit.
   Its other requests suppose that they will, so "NC AND Mystery" asks for an exception to NC too, and
   "NC OR Mystery" doesn't.
-- A document's requests name a missing license for each traceable work that has it, though one row
-  settles them all. An edition's list has that row once, under the first such work.
-- An untraceable work may count on a missing license that's requested for another work, if the
-  document's best outcome keeps that work too. Otherwise its terms are taken to stay unknown.
+- An edition's list of requests has a missing license once, under the first traceable work that asks
+  for it.
 - In an edition's list, a request is for each document that has a request which it would settle. So an
   exception for a translation also counts documents that need less of the same exception. It doesn't
-  count those that asked about another of the work's licenses.
+  count those that asked about another of the work's licenses. The smaller exception is still listed.
 - The text report quotes an id, a ref, a permission or an obligation as JSON does, unless it's one plain
   word. A passage's name is always quoted. Any control character or direction mark that's left is shown
   as U+FFFD. The JSON keeps them.
+- If `--edition` is given twice, the last one counts.

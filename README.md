@@ -174,6 +174,22 @@ requested about the work.
 
 test/cases/ has more catalogs with answers, and their reports.
 
+## Limits
+
+- Licenses are compared with the edition, and never with each other. So two share-alike licenses that
+  can't be combined may be admitted together. To keep them apart, give each an obligation of its own,
+  and have an edition accept just one of those.
+- An excerpt or a translation is taken to hold all of its work, with everything that the work quotes. If
+  it holds less, list that part as a work of its own.
+- For that reason, a work that quotes its own translation can lose it. The translation is taken to hold
+  a translation of itself, which its license may not allow. For a bilingual edition, list the original
+  alone as a work of its own, and have one document quote both that and its translation.
+- An untraceable work that only lacks a row in the table gets no hint of that, though adding the row
+  takes no owner. The report just says that it has unknown terms.
+- A contradiction between answers is only looked for in the editions that the catalog lists. If it lists
+  none, the contradiction is missed, and the grant wins in an edition that a caller passes.
+- Some catalogs are slow to review, as the last section describes.
+
 ## What's proved
 
 Stet's prover has checked these statements for every catalog and edition, whenever the library returns
@@ -259,6 +275,9 @@ or built.
 goes through all that its document holds, even what's removed, so the cost grows with the total of
 those. A chain of 2,000 documents that each quote the next takes 2 seconds and 630 MB, and one that's
 twice as long takes four times as much.
+
+Requests are slow for a much-quoted work whose terms join very many unsuitable licenses by `AND`. With
+100 such licenses, and 10,000 documents that quote the work, an edition takes about 18 seconds.
 
 100,000 answers about as many works add little, though checking them takes about 20 MB for each edition
 that they apply in. A work's answers are gone through whenever it's judged, so 1,000 about one work that
