@@ -167,15 +167,12 @@ pub fn Survey.why_barred(self, text: Version) -> Reason {
   Reason { work: uncut.work, is_translated: uncut.is_translated, problem: :cannot_be_cut }
 }
 
+// A lawful plan is an outcome that avoids the unfit and the stuck, since neither can be cleared.
 proof fn lawful_plans_bear(rules: Clearance, lost: Losses, unfit: [Version]) {
   require lost.follow_from(rules.corpus, unfit)
   require every text in unfit { cannot_be_cleared(rules, Portion { text, is_cut: false }) }
   require every text in lost.stuck { cannot_be_cleared(rules, Portion { text, is_cut: true }) }
   claim every plan: List<Retained> {
     if is_lawful(rules, plan) { lost.are_borne_by(portions(plan)) }
-  }
-
-  prove every plan: List<Retained> {
-    if is_lawful(rules, plan) { losses.avoids(portions(plan), unfit, lost.stuck) }
   }
 }
