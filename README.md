@@ -214,9 +214,9 @@ a result. `stet prove` checks them again, and `stet test --scripts` runs the tes
   Nor is there a way to keep the text that the reason blames. Refusals and untraceable owners play no
   part in those rules.
 - The attribution list of a document or an edition credits just the sources of retained texts whose
-  chosen licenses need attribution, or that rely on a grant with an acknowledgment. So it has none that's
-  only in a removed passage. Each source gets one line, and no line is repeated, so two sources share a
-  line if their credits read exactly alike.
+  chosen licenses need attribution, or that rely on a grant with an acknowledgment. So it has none
+  that's only in a removed passage. Each source gets one line, and no line is repeated, so two sources
+  share a line if their credits read exactly alike.
 - A source's line starts with the source, and holds the acknowledgment of each grant that its retained
   texts rely on. A grant that they don't rely on adds nothing. With no acknowledgment, the line is just
   the source.

@@ -7,6 +7,9 @@ import ./corpus { Corpus }
 pub data Portion { text: Version, is_cut: Bool }
 
 pub fn Portion.changes(self) -> Changes {
+  // The code and its claims both call this, so a slip here would otherwise go unnoticed.
+  claim result.is_translated == @text.is_translated and result.is_cut == @is_cut
+
   Changes { is_translated: @text.is_translated, is_cut: @is_cut }
 }
 

@@ -9,7 +9,11 @@ import ./portion { Portion, is_outcome, keeps }
 // that it relies on. The portion's fields are spelled out, since callers and the JSON see them.
 pub data Retained { text: Version, is_cut: Bool, licenses: List<Text>, grants: List<Text> = [] }
 
-internal fn Retained.portion(self) -> Portion { Portion { text: @text, is_cut: @is_cut } }
+internal fn Retained.portion(self) -> Portion {
+  claim result.text == @text and result.is_cut == @is_cut
+
+  Portion { text: @text, is_cut: @is_cut }
+}
 
 pub spec fn portions(retained: [Retained]) -> [Portion] { retained.map(kept => kept.portion()) }
 
