@@ -163,6 +163,7 @@ fn retained_texts(found: Survey) -> List<Retained> {
   claim every kept in result { has_first_choice(found.rules, kept) }
   claim every kept in result { cites_its_grants(found.rules, kept) }
 
+  // A `map` would copy each portion, where this moves it.
   remains = found.what_remains(found.losses)
   spec all = remains
   var retained = List<Retained>()

@@ -110,7 +110,7 @@ pub fn best_outcome(found: Survey, given_up: Set<Text>) -> List<Portion> {
   lost =
     losses.spread(rules.corpus, found.texts, hopeless, cut => is_beyond_hope(rules, cut, given_up))
   proof translation_is_tainted_too(found, given_up, hopeless, lost)
-  prove is_unavoidable(rules, lost)
+  proof nothing_does_better(rules, given_up, hopeless, lost)
   best = if lost.barred.has(found.root) { [] } else { found.what_remains(lost) }
   proof remainder_is_best(found, lost, best)
   best

@@ -95,6 +95,7 @@ pub fn Survey.new(rules: Clearance, document: Str) -> Survey {
   lost = losses.spread(rules.corpus, texts, unfit, cut => licenses_for(rules, cut) is none)
   prove lost.tainted.is_empty() or unfit.has(lost.tainted.keys()[0])
   prove every text in unfit { cannot_be_cleared(rules, Portion { text, is_cut: true }) }
+  prove every text in unfit { lost.stuck.has(text) }  // This step keeps the search short.
   proof lawful_plans_bear(rules, lost, unfit)
   Survey { rules, root, texts, unfit, losses: lost }
 }

@@ -26,6 +26,22 @@ proof fn hopeless_means_setback(rules: Clearance, goal: Portion, given_up: Set<T
   claim not has_no_setbacks(rules)
 }
 
+proof fn nothing_does_better(
+  rules: Clearance,
+  given_up: Set<Text>,
+  hopeless: [Version],
+  lost: Losses,
+) {
+  require every id in given_up { is_lost(rules.corpus, id) }
+  require every text in hopeless {
+    is_hopeless(rules, Portion { text, is_cut: false }, given_up)
+  }
+
+  require every text in lost.stuck { is_hopeless(rules, Portion { text, is_cut: true }, given_up) }
+  require lost.follow_from(rules.corpus, hopeless)
+  claim is_unavoidable(rules, lost)
+}
+
 // The texts whose translations are untainted hold only others like them, and none is hopeless.
 proof fn translation_is_tainted_too(
   found: Survey,
