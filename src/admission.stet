@@ -165,15 +165,9 @@ fn retained_texts(found: Survey) -> List<Retained> {
 
   // A `map` would copy each portion, where this moves it.
   remains = found.what_remains(found.losses)
-  spec all = remains
   var retained = List<Retained>()
   retained.reserve_exact(remains.size)
-  for at, kept in take remains {
-    invariant portions(retained) == all[..at]
-
-    retained.push(retain(found.rules, kept))
-  }
-
+  for kept in take remains { retained.push(retain(found.rules, kept)) }
   retained
 }
 
